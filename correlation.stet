@@ -1,0 +1,3 @@
+// Finds the nearest valid correlation table to an inconsistent one.
+
+pub module
