@@ -1,0 +1,37 @@
+// Dense square matrices, and the factoring check.
+
+import math
+
+// A list of rows.
+pub type Matrix = List<List<F64>>
+
+pub fn build(size: Size, entry: fn(Int, Int) -> F64) -> Matrix {
+  List.filled_by(size, row => List.filled_by(size, column => entry(row, column)))
+}
+
+pub fn identity(size: Size) -> Matrix {
+  build(size, (i, j) => if i == j { 1.0 } else { 0.0 })
+}
+
+// How far below zero rounding may have put an eigenvalue of a valid table with this many variables.
+pub fn rounding_allowance(size: Size) -> F64 { 1e-13 * F64(size) }
+
+// Whether a symmetric matrix has a Cholesky factor, once the rounding allowance is added to its
+// diagonal. Without that, a singular matrix would pass or fail by luck.
+pub fn can_factor(matrix: Matrix) -> Bool {
+  allowance = rounding_allowance(matrix.size)
+  var factor = List<List<F64>>()
+  for i, row in matrix {
+    var solved = List<F64>()
+    for j, earlier in factor {
+      solved.push((row[j] - math.dot(solved, earlier[..j])) / earlier[j])
+    }
+
+    pivot = row[i] + allowance - math.dot(solved, solved)
+    if not pivot.is_finite() or pivot <= 0.0 { return false }
+    solved.push(pivot.sqrt())
+    factor.push(solved)
+  }
+
+  true
+}
