@@ -35,3 +35,16 @@ pub fn can_factor(matrix: Matrix) -> Bool {
 
   true
 }
+
+pub simd fn add_multiple(edit target: [F64], factor: F64, source: [F64]) {
+  require target.size == source.size
+
+  for i in 0..target.size { target[i] += factor * source[i] }
+}
+
+pub fn length(vector: [F64]) -> F64 { math.dot(vector, vector).sqrt() }
+
+pub fn normalized(vector: [F64]) -> List<F64> {
+  divisor = length(vector)
+  vector.map(entry => entry / divisor)
+}
