@@ -1,0 +1,88 @@
+import math
+import random
+import ./src/eigen
+import ./src/samples { guessed, labeled, triangle }
+
+fn entry(source: Table, first: Str, second: Str) -> F64 {
+  source.get(first, second) else panic("the labels are the table's")
+}
+
+fn expect_near(actual: Table, expected: Table, tolerance: F64) {
+  for i, row in expected.rows {
+    for j, value in row { expect (actual.rows[i][j] - value).abs() <= tolerance }
+  }
+}
+
+// Works the explanation out again from the two tables.
+fn expect_true_explanation(original: Table, repaired: Repair) {
+  var replayed = copy original.rows
+  for k, change in repaired.changes {
+    i = original.labels.find(change.pair.first) else panic("the label is the table's")
+    j = original.labels.find(change.pair.second) else panic("the label is the table's")
+    expect change.before == replayed[i][j] and change.after != change.before
+    expect k == 0 or change.amount() <= repaired.changes[k - 1].amount()
+    replayed[i][j] = change.after
+    replayed[j][i] = change.after
+  }
+
+  expect replayed == repaired.table.rows
+  if repaired.conflict is some(conflict) {
+    variance = math.sum_of(conflict.terms, a => {
+      math.sum_of(conflict.terms, b => a.weight * b.weight * entry(original, a.label, b.label))
+    })
+
+    expect variance < 0.0 and (variance - conflict.variance).abs() <= 1e-13
+  }
+}
+
+test "a valid table comes back unchanged, even if it's singular or empty" {
+  original = each(
+    triangle(0.3, 0.2, 0.1),
+    triangle(-0.5, -0.5, -0.5),
+    triangle(1.0, -1.0, -1.0),
+    labeled([[1.0]]),
+    labeled([]),
+  )
+  repaired = repair(original)
+  expect repaired.table.rows == original.rows and repaired.rounds == 0
+  expect repaired.changes.is_empty() and repaired.conflict is none
+}
+
+test "the example in Higham's paper has its published answer" {
+  repaired = repair(triangle(1.0, 0.0, 1.0))
+  expect_near(repaired.table, triangle(0.7607, 0.1573, 0.7607), 5e-5)
+  expect repaired.largest_changes(2).map(change => change.before) == [1.0, 1.0]
+  expect repaired.largest_changes(10).size == 3
+}
+
+test "a correlation beyond 1 is brought back" {
+  repaired = repair(triangle(-1.3, 0.0, 0.0))
+  expect_near(repaired.table, triangle(-1.0, 0.0, 0.0), 1e-7)
+}
+
+test "a table that's barely invalid is barely changed" {
+  original = triangle(-0.5, -0.5, -0.5 - 1e-11)
+  repaired = repair(original)
+  expect repaired.conflict is not none
+  expect_near(repaired.table, original, 1e-7)
+  expect_true_explanation(original, repaired)
+}
+
+test "running out of rounds is a failure" {
+  rounds = each(0, 2)
+  expect repair(triangle(1.0, 0.0, 1.0), max_rounds: rounds) fails :not_converged(_)
+}
+
+test "an entry that's too large to work with is a failure" {
+  huge = each(1e200, F64.max_value())
+  expect repair(triangle(huge, -huge, huge)) fails :not_converged(_)
+}
+
+test "guesses become positive definite, are explained, and need no second repair" (seed: u32) {
+  var rng = random.new(seed)
+  original = guessed(edit rng, 3 + Int(seed % 6))
+  repaired = repair(original)
+  expect eigen.decompose(repaired.table.rows)[0].value >= 5e-9
+  expect_true_explanation(original, repaired)
+  expect repair(repaired.table).table.rows == repaired.table.rows
+}

@@ -1,0 +1,58 @@
+// One round of the search: remove the negative eigenvalues, and see what has to be restored.
+
+import ./eigen
+import ./matrices { Matrix, add_multiple }
+
+// Eigenvalues are raised to this and not just to zero, so that a caller's own Cholesky routine
+// accepts the repaired table.
+pub const eigenvalue_margin = 1e-8
+
+pub type Problem {
+  original: Matrix,
+  // The entries that have to keep their values. A correction has a number for each.
+  required: List<(Int, Int)>,
+}
+
+pub data Projected {
+  // The corrected original, without its negative eigenvalues.
+  matrix: Matrix,
+  // What restoring the required entries adds to the correction.
+  shortfall: List<F64>,
+  // How far the required entries are from their values, as a root of summed squares.
+  error: F64,
+}
+
+pub fn Problem.new(original: Matrix) -> Problem {
+  Problem { original, required: List.filled_by(original.size, i => (i, i)) }
+}
+
+pub fn Problem.no_correction(self) -> List<F64> { List.filled(@required.size, 0.0) }
+
+// Returns none if the numbers have overflowed.
+pub fn Problem.project(self, correction: [F64]) -> Projected? {
+  size = @original.size
+  var corrected = matrices.build(size, (i, j) => @original[i][j] - @margin(i, j))
+  for k, (i, j) in @required { corrected[i][j] += correction[k] }
+  if not corrected.all(row => row.all(entry => entry.is_finite())) { return none }
+
+  kept = positive_part(corrected)
+  matrix = matrices.build(size, (i, j) => kept[i][j] + @margin(i, j))
+  shortfall = @required.map(((i, j)) => @original[i][j] - matrix[i][j])
+  Projected { matrix, error: matrices.length(shortfall), shortfall }
+}
+
+fn Problem.margin(self, i: Int, j: Int) -> F64 {
+  if i == j { eigenvalue_margin } else { 0.0 }
+}
+
+fn positive_part(matrix: Matrix) -> Matrix {
+  var sum = matrices.build(matrix.size, (_, _) => 0.0)
+  for pair in eigen.decompose(matrix) {
+    if pair.value <= 0.0 { continue }
+    for i in 0..sum.size {
+      add_multiple(edit sum[i], pair.value * pair.vector[i], pair.vector)
+    }
+  }
+
+  sum
+}
