@@ -3,6 +3,7 @@
 pub module
 
 import ./src/explain
+import ./src/failures
 import ./src/search
 import ./src/tables
 
@@ -12,7 +13,7 @@ pub type Pair = tables.Pair
 pub type Change = explain.Change
 pub type Conflict = explain.Conflict
 pub type Term = explain.Term
-pub type RepairError = search.RepairError
+pub type RepairError = failures.RepairError
 
 // Says what's impossible about a table without repairing it. Returns none if it's valid.
 pub fn find_conflict(original: Table) -> Conflict? { explain.find_conflict(original) }
@@ -28,23 +29,48 @@ pub data Repair {
 }
 
 // Returns the valid table that's nearest to the original.
-pub fn repair(original: Table, max_rounds: Size = 2_000) -> Repair fails RepairError {
+//
+// A change to the correlation of two variables costs its square, times the trust in each of them. A
+// variable that `trust` leaves out has a trust of 1.
+pub fn repair(original: Table, trust: Map<Text, F64> = Map(), max_rounds: Size = 2_000) -> Repair
+    fails RepairError {
   claim if succeeds {
     result.table.is_valid() and result.table.labels == original.labels
   }
 
   claim if succeeds { (result.conflict is none) == original.is_valid() }
-  claim if original.is_valid() {
+
+  spec is_well_formed = every label, weight in trust {
+    original.labels.has(label) and weight.is_finite() and weight > 0.0
+  }
+
+  claim if not is_well_formed { fails }
+  claim if is_well_formed and original.is_valid() {
     succeeds and identical(result.table, original) and result.changes.is_empty()
   }
 
+  weights = trust_by_position(original, trust)
   if original.is_valid() {
     return Repair { table: original, changes: [], conflict: none, rounds: 0 }
   }
 
-  (repaired, rounds) = search.nearest(original, max_rounds)
+  (repaired, rounds) = search.nearest(original, weights, max_rounds)
   changes = explain.list_changes(original, repaired)
   Repair { table: repaired, changes, conflict: find_conflict(original), rounds }
+}
+
+fn trust_by_position(original: Table, trust: Map<Text, F64>) -> List<F64> fails RepairError {
+  var weights = List.filled(original.labels.size, 1.0)
+  for label, weight in trust {
+    if not weight.is_finite() or weight <= 0.0 { fail :invalid_trust(label) }
+    weights[position(original, label)] = weight
+  }
+
+  weights
+}
+
+fn position(original: Table, label: Str) -> Int fails RepairError {
+  original.labels.find(label) else fail :unknown_label(label)
 }
 
 // Returns at most `count` changes, with the largest first.

@@ -1,6 +1,8 @@
 import math
 import random
 import ./src/eigen
+import ./src/matrices
+import ./src/reference
 import ./src/samples { guessed, labeled, triangle }
 
 fn entry(source: Table, first: Str, second: Str) -> F64 {
@@ -85,4 +87,45 @@ test "guesses become positive definite, are explained, and need no second repair
   expect eigen.decompose(repaired.table.rows)[0].value >= 5e-9
   expect_true_explanation(original, repaired)
   expect repair(repaired.table).table.rows == repaired.table.rows
+}
+
+fn trusting(weights: [F64]) -> Map<Text, F64> {
+  Map.of_pairs(List.filled_by(weights.size, i => ("v{i}", weights[i])))
+}
+
+test "the correlation of two trusted variables moves least" {
+  repaired = repair(triangle(0.9, 0.9, -0.9), trusting([100.0, 100.0]))
+  expect repaired.changes[2].pair == Pair("v0", "v1")
+  expect repaired.changes[2].amount() < 0.05 and repaired.changes[1].amount() > 0.6
+}
+
+test "only the ratios of trust matter" {
+  unit = each(1e-300, 7.0, 1e300)
+  original = triangle(0.9, 0.7, -0.4)
+  expect_near(
+    repair(original, trusting([unit, 2.0 * unit, 5.0 * unit])).table,
+    repair(original, trusting([1.0, 2.0, 5.0])).table,
+    1e-8,
+  )
+}
+
+test "a mistake in the trust is refused, even if the table is valid" {
+  original = triangle(0.9, 0.9, each(0.9, -0.9))
+  bad = each(0.0, -1.0, F64.nan(), F64.infinity())
+  expect repair(original, trusting([1.0, bad])) fails :invalid_trust("v1")
+  expect repair(original, trusting([1.0, 1.0, 1.0, 1.0])) fails :unknown_label("v3")
+}
+
+test "the repair is the table that an independent method finds" (seed: u32) {
+  var rng = random.new(seed)
+  size = 3 + rng.below(4)
+  original = guessed(edit rng, size)
+  weights = List.filled_by(size, _ => F64(10).pow(rng.float()))
+  var free = List<(Int, Int)>()
+  for i in 0..size {
+    for j in 0..i { free.push((i, j)) }
+  }
+
+  expected = reference.nearest(original.rows, weights, free, matrices.identity(size))
+  expect_near(repair(original, trusting(weights)).table, labeled(expected), 1e-4)
 }

@@ -1,4 +1,8 @@
 // One round of the search: remove the negative eigenvalues, and see what has to be restored.
+//
+// Each variable's row and column are first scaled by the square root of its trust. That turns the
+// cost of a change into plain distance, by which dropping negative eigenvalues is the smallest
+// change.
 
 import ./eigen
 import ./matrices { Matrix, add_multiple }
@@ -9,6 +13,7 @@ pub const eigenvalue_margin = 1e-8
 
 pub type Problem {
   original: Matrix,
+  scales: List<F64>,
   // The entries that have to keep their values. A correction has a number for each.
   required: List<(Int, Int)>,
 }
@@ -22,8 +27,11 @@ pub data Projected {
   error: F64,
 }
 
-pub fn Problem.new(original: Matrix) -> Problem {
-  Problem { original, required: List.filled_by(original.size, i => (i, i)) }
+pub fn Problem.new(original: Matrix, trust: [F64]) -> Problem {
+  // Only ratios of trust matter, and scales of at most 1 can't overflow.
+  most = trust.max() else panic("an empty table needs no repair")
+  scales = trust.map(weight => (weight / most).sqrt())
+  Problem { original, scales, required: List.filled_by(original.size, i => (i, i)) }
 }
 
 pub fn Problem.no_correction(self) -> List<F64> { List.filled(@required.size, 0.0) }
@@ -31,15 +39,18 @@ pub fn Problem.no_correction(self) -> List<F64> { List.filled(@required.size, 0.
 // Returns none if the numbers have overflowed.
 pub fn Problem.project(self, correction: [F64]) -> Projected? {
   size = @original.size
-  var corrected = matrices.build(size, (i, j) => @original[i][j] - @margin(i, j))
+  var corrected = matrices.build(size, (i, j) => (@original[i][j] - @margin(i, j)) * @scale(i, j))
   for k, (i, j) in @required { corrected[i][j] += correction[k] }
   if not corrected.all(row => row.all(entry => entry.is_finite())) { return none }
 
   kept = positive_part(corrected)
-  matrix = matrices.build(size, (i, j) => kept[i][j] + @margin(i, j))
-  shortfall = @required.map(((i, j)) => @original[i][j] - matrix[i][j])
-  Projected { matrix, error: matrices.length(shortfall), shortfall }
+  matrix = matrices.build(size, (i, j) => kept[i][j] / @scale(i, j) + @margin(i, j))
+  gaps = @required.map(((i, j)) => @original[i][j] - matrix[i][j])
+  shortfall = @required.map(((i, j)) => (@original[i][j] - matrix[i][j]) * @scale(i, j))
+  Projected { matrix, shortfall, error: matrices.length(gaps) }
 }
+
+fn Problem.scale(self, i: Int, j: Int) -> F64 { @scales[i] * @scales[j] }
 
 fn Problem.margin(self, i: Int, j: Int) -> F64 {
   if i == j { eigenvalue_margin } else { 0.0 }

@@ -5,30 +5,20 @@
 // naively, that ends at some valid table. It ends at the nearest one if each round starts again
 // from the original, plus a correction that adds up what all the restoring has done so far.
 
-import ./matrices { Matrix }
+import ./failures { RepairError }
+import ./matrices
 import ./projection { Problem }
 import ./tables { Table }
-
-pub type RepairError = not_converged(Int)
-
-pub RepairError is Shown {
-  fn text(self) -> Text {
-    match self {
-      :not_converged(rounds) =>
-        "the repair hadn't settled on a valid table after {rounds.with_noun("round", "rounds")}"
-    }
-  }
-}
 
 // The search has settled once restoring moves the table less than this. It's small enough that
 // restoring can't use up the margin above zero that the eigenvalues were given.
 const tolerance = projection.eigenvalue_margin / 4.0
 
 // Returns the nearest valid table, and the number of rounds that it took.
-pub fn nearest(original: Table, max_rounds: Size) -> (Table, Int) fails RepairError {
+pub fn nearest(original: Table, trust: [F64], max_rounds: Size) -> (Table, Int) fails RepairError {
   claim if succeeds { result.0.is_valid() and result.0.labels == original.labels }
 
-  problem = Problem(original.rows)
+  problem = Problem(original.rows, trust)
   var correction = problem.no_correction()
   for round in 1..=max_rounds {
     projected = problem.project(correction) else fail :not_converged(round)
