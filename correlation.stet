@@ -4,6 +4,7 @@ pub module
 
 import ./src/explain
 import ./src/failures
+import ./src/locks as locking
 import ./src/search
 import ./src/tables
 
@@ -28,20 +29,34 @@ pub data Repair {
   rounds: Int,
 }
 
-// Returns the valid table that's nearest to the original.
+// Returns the valid table that's nearest to the original, and has its values for the locked pairs.
 //
 // A change to the correlation of two variables costs its square, times the trust in each of them. A
 // variable that `trust` leaves out has a trust of 1.
-pub fn repair(original: Table, trust: Map<Text, F64> = Map(), max_rounds: Size = 2_000) -> Repair
-    fails RepairError {
+pub fn repair(
+  original: Table,
+  trust: Map<Text, F64> = Map(),
+  locks: [Pair] = [],
+  max_rounds: Size = 2_000,
+) -> Repair fails RepairError {
   claim if succeeds {
     result.table.is_valid() and result.table.labels == original.labels
   }
 
+  claim if succeeds {
+    every pair in locks {
+      identical(result.table.get(pair.first, pair.second), original.get(pair.first, pair.second))
+    }
+  }
+
   claim if succeeds { (result.conflict is none) == original.is_valid() }
 
-  spec is_well_formed = every label, weight in trust {
+  spec is_trust_usable = every label, weight in trust {
     original.labels.has(label) and weight.is_finite() and weight > 0.0
+  }
+
+  spec is_well_formed = is_trust_usable and every pair in locks {
+    original.labels.has(pair.first) and original.labels.has(pair.second)
   }
 
   claim if not is_well_formed { fails }
@@ -50,11 +65,12 @@ pub fn repair(original: Table, trust: Map<Text, F64> = Map(), max_rounds: Size =
   }
 
   weights = trust_by_position(original, trust)
+  cells = locks_by_position(original, locks)
   if original.is_valid() {
     return Repair { table: original, changes: [], conflict: none, rounds: 0 }
   }
 
-  (repaired, rounds) = search.nearest(original, weights, max_rounds)
+  (repaired, rounds) = search.nearest(original, weights, locking.Locks(cells), max_rounds)
   changes = explain.list_changes(original, repaired)
   Repair { table: repaired, changes, conflict: find_conflict(original), rounds }
 }
@@ -67,6 +83,26 @@ fn trust_by_position(original: Table, trust: Map<Text, F64>) -> List<F64> fails 
   }
 
   weights
+}
+
+fn locks_by_position(original: Table, locks: [Pair]) -> List<locking.Cell> fails RepairError {
+  claim succeeds == every pair in locks {
+    original.labels.has(pair.first) and original.labels.has(pair.second)
+  }
+
+  claim if succeeds {
+    result.size == locks.size and every k, pair in locks {
+      original.labels.find(pair.first) == result[k].0
+        and original.labels.find(pair.second) == result[k].1
+    }
+  }
+
+  var cells = List<locking.Cell>()
+  for pair in locks {
+    cells.push((position(original, pair.first), position(original, pair.second)))
+  }
+
+  cells
 }
 
 fn position(original: Table, label: Str) -> Int fails RepairError {

@@ -116,16 +116,28 @@ test "a mistake in the trust is refused, even if the table is valid" {
   expect repair(original, trusting([1.0, 1.0, 1.0, 1.0])) fails :unknown_label("v3")
 }
 
+test "a locked entry is untouched, in whichever order and however often it's named" {
+  locks = [Pair("v1", "v0"), Pair("v0", "v2"), Pair("v2", "v0"), Pair("v1", "v1")]
+  repaired = repair(triangle(0.6, 0.8, -0.5), locks: locks)
+  expect repaired.table.rows[0] == [1.0, 0.6, 0.8] and repaired.changes.size == 1
+  expect_near(repaired.table, triangle(0.6, 0.8, 0.0), 1e-7)
+}
+
+test "a lock on an unknown variable is refused, even if the table is valid" {
+  original = triangle(0.9, 0.9, each(0.9, -0.9))
+  expect repair(original, locks: [each(Pair("v0", "z"), Pair("z", "v0"))]) fails :unknown_label("z")
+}
+
 test "the repair is the table that an independent method finds" (seed: u32) {
   var rng = random.new(seed)
   size = 3 + rng.below(4)
-  original = guessed(edit rng, size)
+  truth = samples.measured(edit rng, size, 3 * size)
   weights = List.filled_by(size, _ => F64(10).pow(rng.float()))
-  var free = List<(Int, Int)>()
-  for i in 0..size {
-    for j in 0..i { free.push((i, j)) }
-  }
+  is_locked = List.filled_by(size * size, _ => rng.chance(0.3))
+  mixed = samples.mix(truth, guessed(edit rng, size), (i, j) => is_locked[i * size + j])
 
-  expected = reference.nearest(original.rows, weights, free, matrices.identity(size))
-  expect_near(repair(original, trusting(weights)).table, labeled(expected), 1e-4)
+  repaired = repair(mixed.table, trusting(weights), mixed.locks)
+  expected = reference.nearest(mixed.table.rows, weights, mixed.free, truth.rows)
+  expect_near(repaired.table, labeled(expected), 1e-4)
+  expect_true_explanation(mixed.table, repaired)
 }

@@ -5,6 +5,7 @@
 // change.
 
 import ./eigen
+import ./locks { Cell, Locks }
 import ./matrices { Matrix, add_multiple }
 
 // Eigenvalues are raised to this and not just to zero, so that a caller's own Cholesky routine
@@ -15,7 +16,7 @@ pub type Problem {
   original: Matrix,
   scales: List<F64>,
   // The entries that have to keep their values. A correction has a number for each.
-  required: List<(Int, Int)>,
+  required: List<Cell>,
 }
 
 pub data Projected {
@@ -27,11 +28,11 @@ pub data Projected {
   error: F64,
 }
 
-pub fn Problem.new(original: Matrix, trust: [F64]) -> Problem {
+pub fn Problem.new(original: Matrix, trust: [F64], locked: Locks) -> Problem {
   // Only ratios of trust matter, and scales of at most 1 can't overflow.
   most = trust.max() else panic("an empty table needs no repair")
   scales = trust.map(weight => (weight / most).sqrt())
-  Problem { original, scales, required: List.filled_by(original.size, i => (i, i)) }
+  Problem { original, scales, required: locked.required_cells(original.size) }
 }
 
 pub fn Problem.no_correction(self) -> List<F64> { List.filled(@required.size, 0.0) }
@@ -56,14 +57,15 @@ fn Problem.margin(self, i: Int, j: Int) -> F64 {
   if i == j { eigenvalue_margin } else { 0.0 }
 }
 
+// Only the lower half is added up, so that the result is exactly symmetric.
 fn positive_part(matrix: Matrix) -> Matrix {
-  var sum = matrices.build(matrix.size, (_, _) => 0.0)
+  var lower = List.filled_by(matrix.size, i => List.filled(i + 1, 0.0))
   for pair in eigen.decompose(matrix) {
     if pair.value <= 0.0 { continue }
-    for i in 0..sum.size {
-      add_multiple(edit sum[i], pair.value * pair.vector[i], pair.vector)
+    for i in 0..lower.size {
+      add_multiple(edit lower[i], pair.value * pair.vector[i], pair.vector[..i + 1])
     }
   }
 
-  sum
+  matrices.build(lower.size, (i, j) => lower[max(i, j)][min(i, j)])
 }

@@ -1,8 +1,9 @@
 // Tables that several modules' tests use. Their variables are named v0, v1 and so on.
 
+import math
 import random
 import ./matrices
-import ./tables { Table }
+import ./tables { Pair, Table }
 
 pub fn labeled(rows: [List<F64>]) -> Table { Table(List.filled_by(rows.size, i => "v{i}"), rows) }
 
@@ -19,4 +20,31 @@ pub fn guessed(edit rng: random.Rng, size: Size) -> Table {
   } else {
     guesses[max(i, j) * size + min(i, j)]
   }))
+}
+
+// A valid table, as if from data. It's singular if there are fewer observations than variables.
+pub fn measured(edit rng: random.Rng, size: Size, observations: Size) -> Table {
+  series =
+    List.filled_by(size, _ => matrices.normalized(List.filled_by(observations, _ => rng.normal())))
+  labeled(matrices.build(size, (i, j) => math.dot(series[i], series[j])))
+}
+
+pub data Mixed { table: Table, locks: List<Pair>, free: List<(Int, Int)> }
+
+// Takes the locked entries from `truth` and the rest from `guesses`. `is_locked` is given a row and
+// a column below the diagonal.
+pub fn mix(truth: Table, guesses: Table, is_locked: fn(Int, Int) -> Bool) -> Mixed {
+  var rows = copy guesses.rows, locks = List<Pair>(), free = List<(Int, Int)>()
+  for i in 0..rows.size {
+    for j in 0..i {
+      if is_locked(i, j) {
+        rows[i][j] = truth.rows[i][j]
+        locks.push(Pair("v{i}", "v{j}"))
+      } else {
+        free.push((i, j))
+      }
+    }
+  }
+
+  Mixed { table: tables.from_lower_half(guesses.labels, rows), locks, free }
 }

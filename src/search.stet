@@ -6,6 +6,7 @@
 // from the original, plus a correction that adds up what all the restoring has done so far.
 
 import ./failures { RepairError }
+import ./locks { Locks }
 import ./matrices
 import ./projection { Problem }
 import ./tables { Table }
@@ -15,15 +16,16 @@ import ./tables { Table }
 const tolerance = projection.eigenvalue_margin / 4.0
 
 // Returns the nearest valid table, and the number of rounds that it took.
-pub fn nearest(original: Table, trust: [F64], max_rounds: Size) -> (Table, Int) fails RepairError {
-  claim if succeeds { result.0.is_valid() and result.0.labels == original.labels }
+pub fn nearest(original: Table, trust: [F64], locked: Locks, max_rounds: Size) -> (Table, Int)
+    fails RepairError {
+  claim if succeeds { result.0.is_valid() and locked.are_kept(original, result.0) }
 
-  problem = Problem(original.rows, trust)
+  problem = Problem(original.rows, trust, locked)
   var correction = problem.no_correction()
   for round in 1..=max_rounds {
     projected = problem.project(correction) else fail :not_converged(round)
     if projected.error <= tolerance {
-      restored = tables.from_lower_half(original.labels, projected.matrix)
+      restored = locked.restore(original, projected.matrix)
       if restored.is_valid() { return (restored, round) }
     }
 

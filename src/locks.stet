@@ -1,0 +1,49 @@
+// The entries that have to keep their values, by position.
+
+import ./matrices { Matrix }
+import ./tables { Table }
+
+// A row and a column.
+pub type Cell = (Int, Int)
+
+pub type Locks { pub readonly cells: Set<Cell> }
+
+pub fn Locks.new(cells: [Cell]) -> Locks { Locks { cells: Set.of(cells) } }
+
+// Whether an entry is locked, in either order, or is on the diagonal.
+pub fn Locks.requires(self, i: Int, j: Int) -> Bool {
+  i == j or @cells.has((i, j)) or @cells.has((j, i))
+}
+
+// Lists the required entries in both halves of a table.
+pub fn Locks.required_cells(self, size: Size) -> List<Cell> {
+  var cells = List<Cell>()
+  for i in 0..size {
+    for j in 0..size {
+      if @requires(i, j) { cells.push((i, j)) }
+    }
+  }
+
+  cells
+}
+
+// Makes a table from a proposed matrix, with the original's required entries put back.
+pub fn Locks.restore(self, original: Table, proposed: Matrix) -> Table {
+  claim @are_kept(original, result)
+
+  restored = matrices.build(original.rows.size, (i, j) => if @requires(i, j) {
+    original.rows[i][j]
+  } else {
+    proposed[i][j]
+  })
+
+  tables.from_lower_half(original.labels, restored)
+}
+
+pub spec fn Locks.are_kept(self, original: Table, repaired: Table) -> Bool {
+  repaired.labels == original.labels and every i in 0..original.rows.size {
+    every j in 0..original.rows.size {
+      if @requires(i, j) { identical(repaired.rows[i][j], original.rows[i][j]) }
+    }
+  }
+}
