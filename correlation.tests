@@ -132,7 +132,7 @@ test "the repair is the table that an independent method finds" (seed: u32) {
   var rng = random.new(seed)
   size = 3 + rng.below(4)
   truth = samples.measured(edit rng, size, 3 * size)
-  weights = List.filled_by(size, _ => F64(10).pow(rng.float()))
+  weights = List.filled_by(size, _ => F64(1000).pow(rng.float()))
   is_locked = List.filled_by(size * size, _ => rng.chance(0.3))
   mixed = samples.mix(truth, guessed(edit rng, size), (i, j) => is_locked[i * size + j])
 
@@ -140,4 +140,10 @@ test "the repair is the table that an independent method finds" (seed: u32) {
   expected = reference.nearest(mixed.table.rows, weights, mixed.free, truth.rows)
   expect_near(repaired.table, labeled(expected), 1e-4)
   expect_true_explanation(mixed.table, repaired)
+}
+
+test "a lock that's close to 1 takes few rounds" {
+  repaired = repair(triangle(0.999999, 0.9, -0.9), locks: [Pair("v0", "v1")], max_rounds: 100)
+  limit = F64(0.5e-6).sqrt()
+  expect_near(repaired.table, triangle(0.999999, limit, -limit), 1e-5)
 }

@@ -6,7 +6,7 @@ type Rows = List<List<F64>>
 
 // Only the pairs in `free` may change. `start` has to be positive definite, and right elsewhere.
 pub fn nearest(original: Rows, trust: [F64], free: [(Int, Int)], start: Rows) -> Rows {
-  var rows = copy start, barrier = 100.0
+  var rows = copy start, barrier = 1e7
   while barrier > 1e-7 {
     for _ in 0..200 {
       inverse = List.filled_by(

@@ -5,9 +5,9 @@
 // naively, that ends at some valid table. It ends at the nearest one if each round starts again
 // from the original, plus a correction that adds up what all the restoring has done so far.
 
+import ./accelerator { Accelerator }
 import ./failures { RepairError }
 import ./locks { Locks }
-import ./matrices
 import ./projection { Problem }
 import ./tables { Table }
 
@@ -21,7 +21,7 @@ pub fn nearest(original: Table, trust: [F64], locked: Locks, max_rounds: Size) -
   claim if succeeds { result.0.is_valid() and locked.are_kept(original, result.0) }
 
   problem = Problem(original.rows, trust, locked)
-  var correction = problem.no_correction()
+  var correction = problem.no_correction(), steps = Accelerator()
   for round in 1..=max_rounds {
     projected = problem.project(correction) else fail :not_converged(round)
     if projected.error <= tolerance {
@@ -29,7 +29,7 @@ pub fn nearest(original: Table, trust: [F64], locked: Locks, max_rounds: Size) -
       if restored.is_valid() { return (restored, round) }
     }
 
-    matrices.add_multiple(edit correction, 1.0, projected.shortfall)
+    correction = steps.next(correction, projected.shortfall)
   }
 
   fail :not_converged(max_rounds)

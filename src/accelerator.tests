@@ -1,0 +1,15 @@
+test "the first move is the plain one" {
+  var steps = Accelerator()
+  expect steps.next([1.0, 2.0], [0.5, -0.25]) == [1.5, 1.75]
+}
+
+test "it settles quickly where plain steps would take millions of rounds" {
+  rates = [1.0, 1e-3, 1e-6]
+  var steps = Accelerator(), point = List.filled(3, 0.0)
+  for _ in 0..60 {
+    if point.all(entry => (entry - 1.0).abs() <= 1e-9) { break }
+    point = steps.next(point, List.filled_by(3, k => rates[k] * (1.0 - point[k])))
+  }
+
+  expect point.all(entry => (entry - 1.0).abs() <= 1e-9)
+}
