@@ -147,3 +147,9 @@ test "a lock that's close to 1 takes few rounds" {
   limit = F64(0.5e-6).sqrt()
   expect_near(repaired.table, triangle(0.999999, limit, -limit), 1e-5)
 }
+
+test "very uneven trust takes few rounds" {
+  var rng = random.new(1)
+  weights = List.filled_by(30, i => F64(10).powi(i % 5))
+  expect repair(guessed(edit rng, 30), trusting(weights), max_rounds: 60) succeeds
+}

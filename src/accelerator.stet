@@ -34,8 +34,14 @@ pub type Accelerator { moves: List<Move>, line: Line? }
 
 pub fn Accelerator.new() -> Accelerator { Accelerator { moves: [], line: none } }
 
-// Takes the last correction and the shortfall that it left, and returns the next one to try.
-pub fn Accelerator.next(edit self, correction: [F64], shortfall: [F64]) -> List<F64> {
+// Takes the last correction and the shortfall that it left, and returns the next one to try. Each
+// response is a positive estimate of how fast that number of the shortfall drops as it's corrected.
+pub fn Accelerator.next(
+  edit self,
+  correction: [F64],
+  shortfall: [F64],
+  responses: [F64],
+) -> List<F64> {
   if edit @line is some(line) {
     slope = math.dot(shortfall, line.direction) / math.dot(line.shortfall, line.direction)
     if not (most_overshoot <= slope <= steepest_accepted) {
@@ -49,7 +55,12 @@ pub fn Accelerator.next(edit self, correction: [F64], shortfall: [F64]) -> List<
     @moves.push(Move { curvature: math.dot(step, drop), step, drop })
   }
 
-  fresh = Line { start: correction, shortfall, direction: extrapolate(@moves, shortfall) }
+  fresh = Line {
+    start: correction,
+    shortfall,
+    direction: extrapolate(@moves, shortfall, responses),
+  }
+
   @line = fresh
   fresh.point()
 }
@@ -65,17 +76,20 @@ fn Line.point(self) -> List<F64> {
 }
 
 // The two-loop recursion of L-BFGS.
-fn extrapolate(moves: [Move], shortfall: [F64]) -> List<F64> {
+fn extrapolate(moves: [Move], shortfall: [F64], responses: [F64]) -> List<F64> {
   var direction = copy shortfall, shares = List.filled(moves.size, 0.0)
   for k, move in reverse moves {
     shares[k] = math.dot(move.step, direction) / move.curvature
     add_multiple(edit direction, -shares[k], move.drop)
   }
 
-  if moves.last() is some(latest) {
-    stretch = latest.curvature / math.dot(latest.drop, latest.drop)
-    for edit entry in direction { entry *= stretch }
+  stretch = if moves.last() is some(latest) {
+    latest.curvature / math.sum_of_pairs(latest.drop, responses, (drop, rate) => drop * drop / rate)
+  } else {
+    1.0
   }
+
+  for k, response in responses { direction[k] *= stretch / response }
 
   for k, move in moves {
     excess = math.dot(move.drop, direction) / move.curvature

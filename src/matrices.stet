@@ -1,4 +1,4 @@
-// Dense square matrices, and the factoring check.
+// Dense matrices, and the factoring check.
 
 import math
 
@@ -47,4 +47,9 @@ pub fn length(vector: [F64]) -> F64 { math.dot(vector, vector).sqrt() }
 pub fn normalized(vector: [F64]) -> List<F64> {
   divisor = length(vector)
   vector.map(entry => entry / divisor)
+}
+
+// The dot product of each row of `left` with each row of `right`.
+pub fn row_products(left: Matrix, right: Matrix) -> Matrix {
+  left.map(row => right.map(other => math.dot(row, other)))
 }

@@ -4,7 +4,8 @@
 // cost of a change into plain distance, by which dropping negative eigenvalues is the smallest
 // change.
 
-import ./eigen
+import math
+import ./eigen { Eigenpair }
 import ./locks { Cell, Locks }
 import ./matrices { Matrix, add_multiple }
 
@@ -24,6 +25,8 @@ pub data Projected {
   matrix: Matrix,
   // What restoring the required entries adds to the correction.
   shortfall: List<F64>,
+  // Roughly how much of a change to each number of the correction would survive a round.
+  responses: List<F64>,
   // How far the required entries are from their values, as a root of summed squares.
   error: F64,
 }
@@ -44,11 +47,32 @@ pub fn Problem.project(self, correction: [F64]) -> Projected? {
   for k, (i, j) in @required { corrected[i][j] += correction[k] }
   if not corrected.all(row => row.all(entry => entry.is_finite())) { return none }
 
-  kept = positive_part(corrected)
+  pairs = eigen.decompose(corrected)
+  kept = positive_part(size, pairs)
   matrix = matrices.build(size, (i, j) => kept[i][j] / @scale(i, j) + @margin(i, j))
   gaps = @required.map(((i, j)) => @original[i][j] - matrix[i][j])
   shortfall = @required.map(((i, j)) => (@original[i][j] - matrix[i][j]) * @scale(i, j))
-  Projected { matrix, shortfall, error: matrices.length(gaps) }
+  Projected { matrix, shortfall, responses: @responses(pairs), error: matrices.length(gaps) }
+}
+
+// Estimates the diagonal of the projection's derivative, as in Qi and Sun's Newton method. Most of
+// a correction to a little-trusted variable is removed again, so that one needs much larger steps.
+fn Problem.responses(self, pairs: [Eigenpair]) -> List<F64> {
+  survivals = matrices.build(pairs.size, (a, b) => survival(pairs[a].value, pairs[b].value))
+  shares = List.filled_by(@original.size, i => pairs.map(pair => pair.vector[i] * pair.vector[i]))
+  weighted = matrices.row_products(shares, survivals)
+
+  // Near the answer no response is below this floor. Far from it, one can be zero.
+  reach = 1.0 + math.sum_of(pairs, pair => pair.value.abs())
+  @required.map(
+    ((i, j)) => max(math.dot(weighted[max(i, j)], shares[min(i, j)]), @scale(i, j) / reach)
+  )
+}
+
+// How much of a small coupling between two eigenvectors is left once negative eigenvalues are
+// removed.
+fn survival(a: F64, b: F64) -> F64 {
+  if max(a, b) <= 0.0 { 0.0 } else { max(a, b) / (max(a, b) - min(min(a, b), 0.0)) }
 }
 
 fn Problem.scale(self, i: Int, j: Int) -> F64 { @scales[i] * @scales[j] }
@@ -58,9 +82,9 @@ fn Problem.margin(self, i: Int, j: Int) -> F64 {
 }
 
 // Only the lower half is added up, so that the result is exactly symmetric.
-fn positive_part(matrix: Matrix) -> Matrix {
-  var lower = List.filled_by(matrix.size, i => List.filled(i + 1, 0.0))
-  for pair in eigen.decompose(matrix) {
+fn positive_part(size: Size, pairs: [Eigenpair]) -> Matrix {
+  var lower = List.filled_by(size, i => List.filled(i + 1, 0.0))
+  for pair in pairs {
     if pair.value <= 0.0 { continue }
     for i in 0..lower.size {
       add_multiple(edit lower[i], pair.value * pair.vector[i], pair.vector[..i + 1])

@@ -29,7 +29,7 @@ pub fn nearest(original: Table, trust: [F64], locked: Locks, max_rounds: Size) -
       if restored.is_valid() { return (restored, round) }
     }
 
-    correction = steps.next(correction, projected.shortfall)
+    correction = steps.next(correction, projected.shortfall, projected.responses)
   }
 
   fail :not_converged(max_rounds)
