@@ -153,3 +153,61 @@ test "very uneven trust takes few rounds" {
   weights = List.filled_by(30, i => F64(10).powi(i % 5))
   expect repair(guessed(edit rng, 30), trusting(weights), max_rounds: 60) succeeds
 }
+
+fn locking_pairs(cells: [(Int, Int)]) -> List<Pair> { cells.map(((i, j)) => Pair("v{i}", "v{j}")) }
+
+fn failure_text(original: Table, locks: [Pair]) -> Text? {
+  _ = repair(original, locks: locks) catch e { return "{e}" }
+  none
+}
+
+test "impossible locks are named, and an innocent one isn't" {
+  original = labeled([
+    [1.0, 0.9, 0.9, 0.1],
+    [0.9, 1.0, -0.9, 0.0],
+    [0.9, -0.9, 1.0, 0.0],
+    [0.1, 0.0, 0.0, 1.0],
+  ])
+
+  expect failure_text(original, locking_pairs([(0, 1), (0, 2), (0, 3), (1, 2)]))
+    == "no valid table can keep these locks: v0 and v1; v0 and v2; v1 and v2"
+}
+
+test "a lock beyond 1 is impossible" {
+  expect failure_text(triangle(1.01, 0.2, 0.3), locking_pairs([(0, 1)]))
+    == "no valid table can keep these locks: v0 and v1"
+}
+
+// Four variables, with a correlation for each side of a square.
+fn ring(sides: [F64]) -> Table {
+  labeled([
+    [1.0, sides[0], 0.3, sides[3]],
+    [sides[0], 1.0, sides[1], -0.6],
+    [0.3, sides[1], 1.0, sides[2]],
+    [sides[3], -0.6, sides[2], 1.0],
+  ])
+}
+
+const ring_sides = [(0, 1), (1, 2), (2, 3), (0, 3)]
+
+// A ring's sides can all hold exactly if this isn't negative (Barrett, Johnson and Tarazaga, 1993).
+fn room_in_ring(sides: [F64]) -> F64 {
+  angles = sides.map(side => side.acos())
+  var room = math.pi
+  for angle in angles {
+    excess = math.sum(angles) - 2.0 * angle
+    room = min(room, min(excess, math.tau - excess))
+  }
+
+  room
+}
+
+test "a ring of locks is called impossible exactly when it is" (seed: u32) {
+  var rng = random.new(seed)
+  sides = List.filled_by(4, _ => (math.pi * rng.float()).cos())
+  if room_in_ring(sides) >= 0.0 {
+    expect repair(ring(sides), locks: locking_pairs(ring_sides)) succeeds
+  } else {
+    expect repair(ring(sides), locks: locking_pairs(ring_sides)) fails :impossible_locks(_)
+  }
+}

@@ -5,6 +5,7 @@
 // change.
 
 import math
+import ./blame { Witness }
 import ./eigen { Eigenpair }
 import ./locks { Cell, Locks }
 import ./matrices { Matrix, add_multiple }
@@ -23,6 +24,8 @@ pub type Problem {
 pub data Projected {
   // The corrected original, without its negative eigenvalues.
   matrix: Matrix,
+  // What it took to remove them.
+  removed: Witness,
   // What restoring the required entries adds to the correction.
   shortfall: List<F64>,
   // Roughly how much of a change to each number of the correction would survive a round.
@@ -52,7 +55,19 @@ pub fn Problem.project(self, correction: [F64]) -> Projected? {
   matrix = matrices.build(size, (i, j) => kept[i][j] / @scale(i, j) + @margin(i, j))
   gaps = @required.map(((i, j)) => @original[i][j] - matrix[i][j])
   shortfall = @required.map(((i, j)) => (@original[i][j] - matrix[i][j]) * @scale(i, j))
-  Projected { matrix, shortfall, responses: @responses(pairs), error: matrices.length(gaps) }
+  spectral_radius = max(-pairs[0].value, pairs[pairs.size - 1].value)
+  removed = Witness {
+    weights: matrices.build(size, (i, j) => (kept[i][j] - corrected[i][j]) * @scale(i, j)),
+    error: matrices.rounding_allowance(size) * spectral_radius * F64(size),
+  }
+
+  Projected {
+    matrix,
+    removed,
+    shortfall,
+    responses: @responses(pairs),
+    error: matrices.length(gaps),
+  }
 }
 
 // Estimates the diagonal of the projection's derivative, as in Qi and Sun's Newton method. Most of

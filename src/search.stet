@@ -6,6 +6,7 @@
 // from the original, plus a correction that adds up what all the restoring has done so far.
 
 import ./accelerator { Accelerator }
+import ./blame
 import ./failures { RepairError }
 import ./locks { Locks }
 import ./projection { Problem }
@@ -27,6 +28,11 @@ pub fn nearest(original: Table, trust: [F64], locked: Locks, max_rounds: Size) -
     if projected.error <= tolerance {
       restored = locked.restore(original, projected.matrix)
       if restored.is_valid() { return (restored, round) }
+    }
+
+    // If the locks are impossible, the correction grows without limit, until this can show it.
+    if blame.impossible_locks(original, locked, projected.removed) is some(pairs) {
+      fail :impossible_locks(pairs)
     }
 
     correction = steps.next(correction, projected.shortfall, projected.responses)
