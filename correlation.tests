@@ -211,3 +211,49 @@ test "a ring of locks is called impossible exactly when it is" (seed: u32) {
     expect repair(ring(sides), locks: locking_pairs(ring_sides)) fails :impossible_locks(_)
   }
 }
+
+test "variables that are locked at 1 or -1 share a compromise, by their trust" {
+  sign = each(1.0, -1.0)
+  repaired = repair(triangle(sign, 0.8, sign * 0.4), trusting([3.0]), [Pair("v0", "v1")])
+  expect_near(repaired.table, triangle(sign, 0.7, sign * 0.7), 1e-6)
+}
+
+test "a chain of locks at 1 forces the rest" {
+  expect_near(
+    repair(triangle(1.0, 0.0, 1.0), locks: locking_pairs([(0, 1), (1, 2)])).table,
+    triangle(1.0, 1.0, 1.0),
+    1e-12,
+  )
+  expect failure_text(ring([1.0, 1.0, 0.5, 0.3]), locking_pairs(ring_sides))
+    == "no valid table can keep these locks: v0 and v1; v0 and v3; v1 and v2; v2 and v3"
+}
+
+// The locked entries come from a valid table, so a repair exists.
+fn expect_repairs_around(truth: Table, seed: u32, is_locked: fn(Int, Int) -> Bool) {
+  var rng = random.stream(seed, 1)
+  mixed = samples.mix(truth, guessed(edit rng, truth.rows.size), is_locked)
+  expect_true_explanation(mixed.table, repair(mixed.table, locks: mixed.locks))
+}
+
+test "a block with fewer observations than variables can be locked" (seed: u32) {
+  var rng = random.new(seed)
+  expect_repairs_around(samples.measured(edit rng, 8, 3), seed, (i, _) => i < 5)
+}
+
+test "two singular blocks that overlap can be locked" (seed: u32) {
+  var rng = random.new(seed)
+  expect_repairs_around(samples.measured(edit rng, 8, 2), seed, (i, j) => i < 4 or j >= 2)
+}
+
+test "the variables that two singular blocks share can be nearly alike" {
+  seed = each(10, 31, 37)
+  var rng = random.new(seed)
+  truth = samples.measured(edit rng, 8, 2)
+  expect truth.rows[2][3] > 0.9999
+  expect_repairs_around(truth, 0, (i, j) => i < 4 or j >= 2)
+}
+
+test "a repaired table can be locked when a variable is added to it" (seed: u32) {
+  var rng = random.new(seed)
+  expect_repairs_around(repair(guessed(edit rng, 8)).table, seed, (i, _) => i < 7)
+}

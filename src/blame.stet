@@ -1,12 +1,17 @@
 // Shows that locks can't all hold, and finds the ones at fault.
 
-import ./locks { Locks }
+import ./locks { Cell, Locks }
 import ./matrices { Matrix }
 import ./tables { Pair, Table }
 
 // A symmetric weight for each entry, such that the weighted sum of any valid table's entries is at
 // least 0. Rounding may have lowered that sum by as much as `error`.
-pub data Witness { weights: Matrix, error: F64 }
+pub data Witness {
+  weights: Matrix,
+  error: F64,
+  // The weights only work for tables that keep these locks.
+  assumed: Set<Cell> = Set(),
+}
 
 // Returns locks that no valid table can keep, if the witness shows that there are some. It does if
 // the weighted sum is negative even when each free entry is 1 or -1, whichever helps most.
@@ -28,7 +33,11 @@ pub fn impossible_locks(original: Table, locked: Locks, witness: Witness) -> Lis
   suspects.sort_by(suspect => suspect.0)
   var at_fault = List<(Int, Int)>()
   for (gain, i, j) in suspects {
-    if best_sum + gain < 0.0 { best_sum += gain } else { at_fault.push((i, j)) }
+    if best_sum + gain < 0.0 and not witness.assumed.has((i, j)) {
+      best_sum += gain
+    } else {
+      at_fault.push((i, j))
+    }
   }
 
   at_fault.sorted().map(((i, j)) => Pair(original.labels[i], original.labels[j]))

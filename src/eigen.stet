@@ -36,6 +36,29 @@ pub fn decompose(matrix: Matrix) -> List<Eigenpair> {
   pairs
 }
 
+// The same, for just the directions that an orthonormal basis spans.
+pub fn decompose_within(matrix: Matrix, basis: Matrix) -> List<Eigenpair> {
+  decompose(matrices.in_basis(matrix, basis)).map(pair => {
+    var vector = List.filled(matrix.size, 0.0)
+    for k, row in basis { add_multiple(edit vector, pair.vector[k], row) }
+    Eigenpair { value: pair.value, vector }
+  })
+}
+
+// Builds an exactly symmetric matrix from eigenpairs, with each eigenvalue passed through `adjust`.
+pub fn compose(size: Size, pairs: [Eigenpair], adjust: fn(F64) -> F64) -> Matrix {
+  var lower = List.filled_by(size, i => List.filled(i + 1, 0.0))
+  for pair in pairs {
+    value = adjust(pair.value)
+    if value == 0.0 { continue }
+    for i in 0..size {
+      add_multiple(edit lower[i], value * pair.vector[i], pair.vector[..i + 1])
+    }
+  }
+
+  matrices.mirrored(lower)
+}
+
 fn tridiagonalize(take matrix: Matrix) -> Tridiagonal {
   size = matrix.size
   var couplings = List.filled(size, 0.0), mirrors = List<List<F64>>()

@@ -44,6 +44,9 @@ pub simd fn add_multiple(edit target: [F64], factor: F64, source: [F64]) {
 
 pub fn length(vector: [F64]) -> F64 { math.dot(vector, vector).sqrt() }
 
+// The root of the summed squares of the entries.
+pub fn magnitude(matrix: Matrix) -> F64 { length(matrix.map(row => length(row))) }
+
 pub fn normalized(vector: [F64]) -> List<F64> {
   divisor = length(vector)
   vector.map(entry => entry / divisor)
@@ -52,4 +55,32 @@ pub fn normalized(vector: [F64]) -> List<F64> {
 // The dot product of each row of `left` with each row of `right`.
 pub fn row_products(left: Matrix, right: Matrix) -> Matrix {
   left.map(row => right.map(other => math.dot(row, other)))
+}
+
+// B M B', for a symmetric matrix M and the rows B.
+pub fn in_basis(matrix: Matrix, basis: Matrix) -> Matrix {
+  mirrored(row_products(row_products(basis, matrix), basis))
+}
+
+// The symmetric matrix that has this lower half.
+pub fn mirrored(lower: Matrix) -> Matrix {
+  build(lower.size, (i, j) => lower[max(i, j)][min(i, j)])
+}
+
+// Gram-Schmidt, for rows that are independent. The second pass removes what rounding left.
+pub fn orthonormalized(rows: Matrix) -> Matrix {
+  var basis = List<List<F64>>()
+  for row in rows {
+    var rest = copy row
+    for _ in 0..2 {
+      for earlier in basis {
+        along = math.dot(rest, earlier)
+        add_multiple(edit rest, -along, earlier)
+      }
+    }
+
+    basis.push(normalized(rest))
+  }
+
+  basis
 }

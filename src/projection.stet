@@ -7,18 +7,29 @@
 import math
 import ./blame { Witness }
 import ./eigen { Eigenpair }
+import ./failures { RepairError }
+import ./groups
+import ./tables { Table }
 import ./locks { Cell, Locks }
 import ./matrices { Matrix, add_multiple }
 
 // Eigenvalues are raised to this and not just to zero, so that a caller's own Cholesky routine
 // accepts the repaired table.
-pub const eigenvalue_margin = 1e-8
+const eigenvalue_margin = 1e-8
 
 pub type Problem {
   original: Matrix,
   scales: List<F64>,
   // The entries that have to keep their values. A correction has a number for each.
   required: List<Cell>,
+  // The repaired table is this, plus a matrix with no negative eigenvalues.
+  floor: Matrix,
+  // The search has settled once a round's error is no more than this.
+  pub readonly tolerance: F64,
+  // If locks pin some combinations, an orthonormal basis of the scaled directions that are left.
+  open: Matrix? = none,
+  pinning_locks: Set<Cell> = Set(),
+  leeway: F64 = 0.0,
 }
 
 pub data Projected {
@@ -34,11 +45,41 @@ pub data Projected {
   error: F64,
 }
 
-pub fn Problem.new(original: Matrix, trust: [F64], locked: Locks) -> Problem {
+pub fn Problem.new(original: Table, trust: [F64], locked: Locks) -> Problem fails RepairError {
+  size = original.rows.size
+
   // Only ratios of trust matter, and scales of at most 1 can't overflow.
   most = trust.max() else panic("an empty table needs no repair")
-  scales = trust.map(weight => (weight / most).sqrt())
-  Problem { original, scales, required: locked.required_cells(original.size) }
+  var problem = Problem {
+    original: original.rows,
+    scales: trust.map(weight => (weight / most).sqrt()),
+    required: locked.required_cells(size),
+    floor: matrices.build(size, (i, j) => if i == j { eigenvalue_margin } else { 0.0 }),
+    // Restoring then can't use up the margin.
+    tolerance: eigenvalue_margin / 4.0,
+  }
+
+  if groups.find_pinned(original, locked) is some(pinned) { problem.pin(pinned) }
+  problem
+}
+
+// Confines the search, and the margin, to the directions that the locks leave open.
+fn Problem.pin(edit self, pinned: groups.Pinned) {
+  @floor = pinned.fixed_part
+  for direction in pinned.open {
+    for i, weight in direction {
+      add_multiple(edit @floor[i], eigenvalue_margin * weight, direction)
+    }
+  }
+
+  @open = matrices.orthonormalized(
+    pinned.open.map(row => List.filled_by(row.size, i => row[i] * @scales[i]))
+  )
+  @pinning_locks = pinned.causes
+  @leeway = pinned.leeway
+
+  // Groups that overlap may disagree by this much about what they pin.
+  @tolerance = groups.most_pinned_variance
 }
 
 pub fn Problem.no_correction(self) -> List<F64> { List.filled(@required.size, 0.0) }
@@ -46,19 +87,26 @@ pub fn Problem.no_correction(self) -> List<F64> { List.filled(@required.size, 0.
 // Returns none if the numbers have overflowed.
 pub fn Problem.project(self, correction: [F64]) -> Projected? {
   size = @original.size
-  var corrected = matrices.build(size, (i, j) => (@original[i][j] - @margin(i, j)) * @scale(i, j))
+  var corrected = matrices.build(size, (i, j) => (@original[i][j] - @floor[i][j]) * @scale(i, j))
   for k, (i, j) in @required { corrected[i][j] += correction[k] }
-  if not corrected.all(row => row.all(entry => entry.is_finite())) { return none }
+  magnitude = matrices.magnitude(corrected)
+  if not magnitude.is_finite() { return none }
 
-  pairs = eigen.decompose(corrected)
-  kept = positive_part(size, pairs)
-  matrix = matrices.build(size, (i, j) => kept[i][j] / @scale(i, j) + @margin(i, j))
+  pairs = if @open is some(basis) {
+    if not matrices.magnitude(basis).is_finite() { return none }
+    eigen.decompose_within(corrected, basis)
+  } else {
+    eigen.decompose(corrected)
+  }
+
+  kept = eigen.compose(size, pairs, value => max(value, 0.0))
+  matrix = matrices.build(size, (i, j) => kept[i][j] / @scale(i, j) + @floor[i][j])
   gaps = @required.map(((i, j)) => @original[i][j] - matrix[i][j])
   shortfall = @required.map(((i, j)) => (@original[i][j] - matrix[i][j]) * @scale(i, j))
-  spectral_radius = max(-pairs[0].value, pairs[pairs.size - 1].value)
   removed = Witness {
     weights: matrices.build(size, (i, j) => (kept[i][j] - corrected[i][j]) * @scale(i, j)),
-    error: matrices.rounding_allowance(size) * spectral_radius * F64(size),
+    error: magnitude * (matrices.rounding_allowance(size) * F64(size) + @leeway),
+    assumed: @pinning_locks,
   }
 
   Projected {
@@ -91,20 +139,3 @@ fn survival(a: F64, b: F64) -> F64 {
 }
 
 fn Problem.scale(self, i: Int, j: Int) -> F64 { @scales[i] * @scales[j] }
-
-fn Problem.margin(self, i: Int, j: Int) -> F64 {
-  if i == j { eigenvalue_margin } else { 0.0 }
-}
-
-// Only the lower half is added up, so that the result is exactly symmetric.
-fn positive_part(size: Size, pairs: [Eigenpair]) -> Matrix {
-  var lower = List.filled_by(size, i => List.filled(i + 1, 0.0))
-  for pair in pairs {
-    if pair.value <= 0.0 { continue }
-    for i in 0..lower.size {
-      add_multiple(edit lower[i], pair.value * pair.vector[i], pair.vector[..i + 1])
-    }
-  }
-
-  matrices.build(lower.size, (i, j) => lower[max(i, j)][min(i, j)])
-}

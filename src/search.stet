@@ -12,20 +12,16 @@ import ./locks { Locks }
 import ./projection { Problem }
 import ./tables { Table }
 
-// The search has settled once restoring moves the table less than this. It's small enough that
-// restoring can't use up the margin above zero that the eigenvalues were given.
-const tolerance = projection.eigenvalue_margin / 4.0
-
 // Returns the nearest valid table, and the number of rounds that it took.
 pub fn nearest(original: Table, trust: [F64], locked: Locks, max_rounds: Size) -> (Table, Int)
     fails RepairError {
   claim if succeeds { result.0.is_valid() and locked.are_kept(original, result.0) }
 
-  problem = Problem(original.rows, trust, locked)
+  problem = Problem(original, trust, locked)
   var correction = problem.no_correction(), steps = Accelerator()
   for round in 1..=max_rounds {
     projected = problem.project(correction) else fail :not_converged(round)
-    if projected.error <= tolerance {
+    if projected.error <= problem.tolerance {
       restored = locked.restore(original, projected.matrix)
       if restored.is_valid() { return (restored, round) }
     }

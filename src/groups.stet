@@ -1,0 +1,126 @@
+// Groups of variables whose correlations are all locked, and what they force on the rest.
+//
+// If such a group gives a combination no variance, as a lock at 1 does, then that combination can't
+// be correlated with anything. Projections approach that far too slowly, so we pin the combination
+// beforehand, and search only in the directions that are left. This is known as facial reduction.
+
+import math
+import ./blame { Witness }
+import ./eigen { Eigenpair }
+import ./failures { RepairError }
+import ./locks { Cell, Locks }
+import ./matrices { Matrix, add_multiple }
+import ./tables { Table }
+
+// A combination with no more variance than this is pinned. It has to be above the margin that
+// repairs give eigenvalues, so that a repaired table can be locked as part of a larger one.
+pub const most_pinned_variance = 1e-7
+
+pub data Pinned {
+  // An orthonormal basis of the directions that aren't pinned.
+  open: Matrix,
+  // What the pinned combinations contribute to the repaired table.
+  fixed_part: Matrix,
+  // The locks that pin them.
+  causes: Set<Cell>,
+  // How far from the open directions a valid table with those locks can be, at most.
+  leeway: F64,
+}
+
+// Returns none if nothing is pinned, and fails if a group is itself invalid.
+pub fn find_pinned(original: Table, locked: Locks) -> Pinned? fails RepairError {
+  size = original.rows.size
+  var flat = List<Eigenpair>(), causes = Set<Cell>()
+  for group in locked_groups(locked, size) {
+    found = flat_combinations(original, group)
+    if found.is_empty() { continue }
+    check_variance(original, locked, found[0])
+    flat.extend(found)
+    for i in group {
+      for j in group { causes.add((i, j)) }
+    }
+  }
+
+  if flat.is_empty() { none } else { merge(size, flat, causes) }
+}
+
+// Groups that overlap find some of the same combinations, which have to count only once.
+fn merge(size: Size, flat: [Eigenpair], causes: Set<Cell>) -> Pinned {
+  variances = flat.map(pair => pair.value.abs() + F64.epsilon() * F64(size))
+  largest = variances.max() else panic("something is pinned")
+
+  // Each eigenvalue says how many times the combinations cover a direction. The difference of two
+  // that are nearly alike is barely covered, and may have real variance, so it's left open.
+  coverage = eigen.decompose(eigen.compose(size, flat, _ => 1.0))
+  least_coverage = min(largest / most_pinned_variance, 1.0) / 10.0
+  open_count = coverage.count(pair => pair.value < least_coverage)
+  once = eigen.compose(size, coverage[open_count..], times => 1.0 / times.sqrt())
+  total_variance = math.sum(variances) / coverage[open_count].value
+  Pinned {
+    open: coverage[..open_count].map(pair => refined(pair.vector, flat, coverage[open_count..])),
+    fixed_part: matrices.in_basis(eigen.compose(size, flat, variance => variance), once),
+    causes,
+    leeway: 2.0 * (F64(size) * total_variance).sqrt() + total_variance,
+  }
+}
+
+// Rounding tilts an open direction toward those that are barely covered, by enough to fail the
+// factoring check. One step of iterative refinement sets it straight.
+fn refined(direction: [F64], flat: [Eigenpair], covered: [Eigenpair]) -> List<F64> {
+  var tilt = List.filled(direction.size, 0.0), straight = copy direction
+  for pair in flat {
+    add_multiple(edit tilt, math.dot(pair.vector, direction), pair.vector)
+  }
+
+  for pair in covered {
+    add_multiple(edit straight, -math.dot(pair.vector, tilt) / pair.value, pair.vector)
+  }
+
+  straight
+}
+
+// Covers the locks with groups that can't be made larger. There may be exponentially many of those,
+// so this grows one only from a lock that isn't covered yet.
+fn locked_groups(locked: Locks, size: Size) -> List<List<Int>> {
+  var groups = List<List<Int>>(), is_grouped = List.filled(size, List.filled(size, false))
+  for (i, j) in locked.required_cells(size) {
+    if i == j or is_grouped[i][j] { continue }
+
+    // Trying ungrouped partners first makes for fewer groups.
+    var group: List<Int> = [i, j]
+    for k in List.filled_by(size, k => k).sorted_by(k => is_grouped[i][k]) {
+      if group.all(member => member != k and locked.requires(member, k)) { group.push(k) }
+    }
+
+    for a in group {
+      for b in group { is_grouped[a][b] = true }
+    }
+
+    groups.push(group)
+  }
+
+  groups
+}
+
+// The group's combinations with next to no variance, or less, as weights on all the variables. The
+// lowest is first.
+fn flat_combinations(original: Table, group: [Int]) -> List<Eigenpair> {
+  block = matrices.build(group.size, (a, b) => original.rows[group[a]][group[b]])
+  eigen.decompose(block).filter(pair => pair.value <= most_pinned_variance).map(pair => {
+    var vector = List.filled(original.rows.size, 0.0)
+    for a, member in group { vector[member] = pair.vector[a] }
+    Eigenpair { value: pair.value, vector }
+  })
+}
+
+fn check_variance(original: Table, locked: Locks, combination: Eigenpair) fails RepairError {
+  size = original.rows.size
+  witness = Witness {
+    weights: matrices.build(size, (i, j) => combination.vector[i] * combination.vector[j]),
+    error: matrices.rounding_allowance(size),
+  }
+
+  if blame.impossible_locks(original, locked, witness) is some(pairs) {
+    fail :impossible_locks(pairs)
+  }
+}
