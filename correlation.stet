@@ -37,7 +37,7 @@ pub fn repair(
   original: Table,
   trust: Map<Text, F64> = Map(),
   locks: [Pair] = [],
-  max_rounds: Size = 2_000,
+  max_rounds: Size = 10_000,
 ) -> Repair fails RepairError {
   claim if succeeds {
     result.table.is_valid() and result.table.labels == original.labels

@@ -257,3 +257,10 @@ test "a repaired table can be locked when a variable is added to it" (seed: u32)
   var rng = random.new(seed)
   expect_repairs_around(repair(guessed(edit rng, 8)).table, seed, (i, _) => i < 7)
 }
+
+test "a locked block that's nearly singular, as along a yield curve, takes few rounds" {
+  var rng = random.new(1)
+  curve = labeled(matrices.build(20, (i, j) => (-F64((i - j) * (i - j)) / 6.0).exp()))
+  mixed = samples.mix(curve, guessed(edit rng, 20), (i, _) => i < 12)
+  expect repair(mixed.table, locks: mixed.locks, max_rounds: 200) succeeds
+}

@@ -34,13 +34,14 @@ pub type Accelerator { moves: List<Move>, line: Line? }
 
 pub fn Accelerator.new() -> Accelerator { Accelerator { moves: [], line: none } }
 
-// Takes the last correction and the shortfall that it left, and returns the next one to try. Each
-// response is a positive estimate of how fast that number of the shortfall drops as it's corrected.
+// Takes the last correction and the shortfall that it left, and returns the next one to try.
+// `step_for` estimates the step that makes up a shortfall, and has to be linear and positive
+// definite.
 pub fn Accelerator.next(
   edit self,
   correction: [F64],
   shortfall: [F64],
-  responses: [F64],
+  step_for: fn([F64]) -> List<F64>,
 ) -> List<F64> {
   if edit @line is some(line) {
     slope = math.dot(shortfall, line.direction) / math.dot(line.shortfall, line.direction)
@@ -55,11 +56,7 @@ pub fn Accelerator.next(
     @moves.push(Move { curvature: math.dot(step, drop), step, drop })
   }
 
-  fresh = Line {
-    start: correction,
-    shortfall,
-    direction: extrapolate(@moves, shortfall, responses),
-  }
+  fresh = Line { start: correction, shortfall, direction: extrapolate(@moves, shortfall, step_for) }
 
   @line = fresh
   fresh.point()
@@ -76,20 +73,18 @@ fn Line.point(self) -> List<F64> {
 }
 
 // The two-loop recursion of L-BFGS.
-fn extrapolate(moves: [Move], shortfall: [F64], responses: [F64]) -> List<F64> {
+fn extrapolate(moves: [Move], shortfall: [F64], step_for: fn([F64]) -> List<F64>) -> List<F64> {
   var direction = copy shortfall, shares = List.filled(moves.size, 0.0)
   for k, move in reverse moves {
     shares[k] = math.dot(move.step, direction) / move.curvature
     add_multiple(edit direction, -shares[k], move.drop)
   }
 
-  stretch = if moves.last() is some(latest) {
-    latest.curvature / math.sum_of_pairs(latest.drop, responses, (drop, rate) => drop * drop / rate)
-  } else {
-    1.0
+  direction = step_for(direction)
+  if moves.last() is some(latest) {
+    stretch = latest.curvature / math.dot(latest.drop, step_for(latest.drop))
+    for edit entry in direction { entry *= stretch }
   }
-
-  for k, response in responses { direction[k] *= stretch / response }
 
   for k, move in moves {
     excess = math.dot(move.drop, direction) / move.curvature

@@ -28,10 +28,11 @@ pub data Pinned {
 }
 
 // Returns none if nothing is pinned, and fails if a group is itself invalid.
-pub fn find_pinned(original: Table, locked: Locks) -> Pinned? fails RepairError {
+pub fn find_pinned(original: Table, locked: Locks, groups: [List<Int>]) -> Pinned?
+    fails RepairError {
   size = original.rows.size
   var flat = List<Eigenpair>(), causes = Set<Cell>()
-  for group in locked_groups(locked, size) {
+  for group in groups {
     found = flat_combinations(original, group)
     if found.is_empty() { continue }
     check_variance(original, locked, found[0])
@@ -81,7 +82,7 @@ fn refined(direction: [F64], flat: [Eigenpair], covered: [Eigenpair]) -> List<F6
 
 // Covers the locks with groups that can't be made larger. There may be exponentially many of those,
 // so this grows one only from a lock that isn't covered yet.
-fn locked_groups(locked: Locks, size: Size) -> List<List<Int>> {
+pub fn locked_groups(locked: Locks, size: Size) -> List<List<Int>> {
   var groups = List<List<Int>>(), is_grouped = List.filled(size, List.filled(size, false))
   for (i, j) in locked.required_cells(size) {
     if i == j or is_grouped[i][j] { continue }
@@ -105,7 +106,7 @@ fn locked_groups(locked: Locks, size: Size) -> List<List<Int>> {
 // The group's combinations with next to no variance, or less, as weights on all the variables. The
 // lowest is first.
 fn flat_combinations(original: Table, group: [Int]) -> List<Eigenpair> {
-  block = matrices.build(group.size, (a, b) => original.rows[group[a]][group[b]])
+  block = matrices.submatrix(original.rows, group)
   eigen.decompose(block).filter(pair => pair.value <= most_pinned_variance).map(pair => {
     var vector = List.filled(original.rows.size, 0.0)
     for a, member in group { vector[member] = pair.vector[a] }

@@ -4,14 +4,14 @@
 // cost of a change into plain distance, by which dropping negative eigenvalues is the smallest
 // change.
 
-import math
 import ./blame { Witness }
 import ./eigen { Eigenpair }
 import ./failures { RepairError }
 import ./groups
-import ./tables { Table }
 import ./locks { Cell, Locks }
 import ./matrices { Matrix, add_multiple }
+import ./responses { Responses }
+import ./tables { Table }
 
 // Eigenvalues are raised to this and not just to zero, so that a caller's own Cholesky routine
 // accepts the repaired table.
@@ -22,6 +22,7 @@ pub type Problem {
   scales: List<F64>,
   // The entries that have to keep their values. A correction has a number for each.
   required: List<Cell>,
+  blocks: List<List<Int>>,
   // The repaired table is this, plus a matrix with no negative eigenvalues.
   floor: Matrix,
   // The search has settled once a round's error is no more than this.
@@ -39,14 +40,14 @@ pub data Projected {
   removed: Witness,
   // What restoring the required entries adds to the correction.
   shortfall: List<F64>,
-  // Roughly how much of a change to each number of the correction would survive a round.
-  responses: List<F64>,
+  responses: Responses,
   // How far the required entries are from their values, as a root of summed squares.
   error: F64,
 }
 
 pub fn Problem.new(original: Table, trust: [F64], locked: Locks) -> Problem fails RepairError {
   size = original.rows.size
+  locked_groups = groups.locked_groups(locked, size)
 
   // Only ratios of trust matter, and scales of at most 1 can't overflow.
   most = trust.max() else panic("an empty table needs no repair")
@@ -54,12 +55,13 @@ pub fn Problem.new(original: Table, trust: [F64], locked: Locks) -> Problem fail
     original: original.rows,
     scales: trust.map(weight => (weight / most).sqrt()),
     required: locked.required_cells(size),
+    blocks: responses.choose_groups(locked_groups),
     floor: matrices.build(size, (i, j) => if i == j { eigenvalue_margin } else { 0.0 }),
     // Restoring then can't use up the margin.
     tolerance: eigenvalue_margin / 4.0,
   }
 
-  if groups.find_pinned(original, locked) is some(pinned) { problem.pin(pinned) }
+  if groups.find_pinned(original, locked, locked_groups) is some(pinned) { problem.pin(pinned) }
   problem
 }
 
@@ -113,29 +115,9 @@ pub fn Problem.project(self, correction: [F64]) -> Projected? {
     matrix,
     removed,
     shortfall,
-    responses: @responses(pairs),
+    responses: Responses(pairs, @scales, @required, @blocks),
     error: matrices.length(gaps),
   }
-}
-
-// Estimates the diagonal of the projection's derivative, as in Qi and Sun's Newton method. Most of
-// a correction to a little-trusted variable is removed again, so that one needs much larger steps.
-fn Problem.responses(self, pairs: [Eigenpair]) -> List<F64> {
-  survivals = matrices.build(pairs.size, (a, b) => survival(pairs[a].value, pairs[b].value))
-  shares = List.filled_by(@original.size, i => pairs.map(pair => pair.vector[i] * pair.vector[i]))
-  weighted = matrices.row_products(shares, survivals)
-
-  // Near the answer no response is below this floor. Far from it, one can be zero.
-  reach = 1.0 + math.sum_of(pairs, pair => pair.value.abs())
-  @required.map(
-    ((i, j)) => max(math.dot(weighted[max(i, j)], shares[min(i, j)]), @scale(i, j) / reach)
-  )
-}
-
-// How much of a small coupling between two eigenvectors is left once negative eigenvalues are
-// removed.
-fn survival(a: F64, b: F64) -> F64 {
-  if max(a, b) <= 0.0 { 0.0 } else { max(a, b) / (max(a, b) - min(min(a, b), 0.0)) }
 }
 
 fn Problem.scale(self, i: Int, j: Int) -> F64 { @scales[i] * @scales[j] }

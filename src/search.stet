@@ -31,7 +31,8 @@ pub fn nearest(original: Table, trust: [F64], locked: Locks, max_rounds: Size) -
       fail :impossible_locks(pairs)
     }
 
-    correction = steps.next(correction, projected.shortfall, projected.responses)
+    correction =
+      steps.next(correction, projected.shortfall, wanted => projected.responses.step_for(wanted))
   }
 
   fail :not_converged(max_rounds)
