@@ -264,3 +264,16 @@ test "a locked block that's nearly singular, as along a yield curve, takes few r
   mixed = samples.mix(curve, guessed(edit rng, 20), (i, _) => i < 12)
   expect repair(mixed.table, locks: mixed.locks, max_rounds: 200) succeeds
 }
+
+test "every ring of round numbers is repaired or refused rightly, even if it has no room to spare" {
+  set_time_limit(120s)
+  values = [-1.0, -0.8, 0.0, 0.6, 0.8, 1.0]
+  for n in 0..6 * 6 * 6 * 6 {
+    sides = [values[n % 6], values[n / 6 % 6], values[n / 36 % 6], values[n / 216]]
+    if room_in_ring(sides) >= -1e-12 {
+      expect repair(ring(sides), locks: locking_pairs(ring_sides)) succeeds
+    } else {
+      expect repair(ring(sides), locks: locking_pairs(ring_sides)) fails :impossible_locks(_)
+    }
+  }
+}

@@ -8,12 +8,25 @@
 import ./accelerator { Accelerator }
 import ./blame
 import ./failures { RepairError }
+import ./forced
 import ./locks { Locks }
 import ./projection { Problem }
 import ./tables { Table }
 
 // Returns the nearest valid table, and the number of rounds that it took.
 pub fn nearest(original: Table, trust: [F64], locked: Locks, max_rounds: Size) -> (Table, Int)
+    fails RepairError {
+  claim if succeeds { result.0.is_valid() and locked.are_kept(original, result.0) }
+
+  if forced.with_forced_entries(original, locked) is some((filled, more_locks)) {
+    // A failure here could blame locks that the caller never set, so the search below names them.
+    { return alternate(filled, trust, more_locks, max_rounds) } catch :impossible_locks(_) {}
+  }
+
+  alternate(original, trust, locked, max_rounds)
+}
+
+fn alternate(original: Table, trust: [F64], locked: Locks, max_rounds: Size) -> (Table, Int)
     fails RepairError {
   claim if succeeds { result.0.is_valid() and locked.are_kept(original, result.0) }
 
