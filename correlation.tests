@@ -277,3 +277,56 @@ test "every ring of round numbers is repaired or refused rightly, even if it has
     }
   }
 }
+
+test "the repair around a singular block is near the independent method's" (seed: u32) {
+  var rng = random.new(seed)
+  truth = samples.measured(edit rng, 5, 2)
+  weights = List.filled_by(5, _ => F64(10).pow(rng.float()))
+  mixed = samples.mix(truth, guessed(edit rng, 5), (i, _) => i < 3)
+
+  // That method needs a positive definite block. Loosening this one by 1e-7 moves the answer by
+  // some multiple of the square root of that.
+  loosened = matrices.build(5, (i, j) => if i == j { 1.0 } else { truth.rows[i][j] * (1.0 - 1e-7) })
+  expected = reference.nearest(mixed.table.rows, weights, mixed.free, loosened)
+  expect_near(repair(mixed.table, trusting(weights), mixed.locks).table, labeled(expected), 3e-3)
+}
+
+test "two variables that are locked as almost alike don't force a pair that has room" {
+  original = labeled([
+    [1.0, 0.99999999, 0.5, 0.5, 0.0],
+    [0.99999999, 1.0, 0.50001, 0.49999, 0.0],
+    [0.5, 0.50001, 1.0, 0.3, 0.0],
+    [0.5, 0.49999, 0.3, 1.0, 1.0],
+    [0.0, 0.0, 0.0, 1.0, 1.0],
+  ])
+
+  repaired = repair(original, locks: locking_pairs([(0, 1), (0, 2), (0, 3), (1, 2), (1, 3)]))
+  expect (entry(repaired.table, "v2", "v3") - 0.3).abs() < 0.02
+}
+
+test "any numbers at all end in a valid table or a failure" (
+  entries: [F64; 3],
+  weights: [F64; 2],
+  is_locked: [Bool; 3],
+) {
+  if not entries.all(value => value.is_finite()) { return }
+  original = triangle(entries[0], entries[1], entries[2])
+  cells = [(0, 1), (0, 2), (1, 2)].filter(((i, j)) => is_locked[i + j - 1])
+  repaired = repair(
+    original,
+    trusting(weights.map(weight => weight.abs())),
+    locking_pairs(cells),
+    200,
+  ) catch _ {
+    return
+  }
+
+  expect eigen.decompose(repaired.table.rows)[0].value >= -1e-12
+}
+
+test "a failure says what went wrong" {
+  expect "{RepairError.unknown_label("z")}" == "the table has no variable labeled z"
+  expect "{RepairError.invalid_trust("a")}" == "the trust in a has to be a finite number above 0"
+  expect "{RepairError.not_converged(2)}"
+    == "the repair hadn't settled on a valid table after 2 rounds"
+}

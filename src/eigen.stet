@@ -45,6 +45,13 @@ pub fn decompose_within(matrix: Matrix, basis: Matrix) -> List<Eigenpair> {
   })
 }
 
+// The eigenvalues of M M' or of M' M, whichever is smaller, for any rectangular matrix M.
+pub fn squared_singular_values(matrix: Matrix) -> List<F64> {
+  columns = matrices.transposed(matrix)
+  rows = if columns.size < matrix.size { columns } else { matrix }
+  decompose(matrices.row_products(rows, rows)).map(pair => pair.value)
+}
+
 // Builds an exactly symmetric matrix from eigenpairs, with each eigenvalue passed through `adjust`.
 pub fn compose(size: Size, pairs: [Eigenpair], adjust: fn(F64) -> F64) -> Matrix {
   var lower = List.filled_by(size, i => List.filled(i + 1, 0.0))

@@ -12,8 +12,9 @@ import ./locks { Cell, Locks }
 import ./matrices { Matrix, add_multiple }
 import ./tables { Table }
 
-// A combination with no more variance than this is pinned. It has to be above the margin that
-// repairs give eigenvalues, so that a repaired table can be locked as part of a larger one.
+// A combination with no more variance than this is flat, and can be pinned. It has to be above the
+// margin that repairs give eigenvalues, so that a repaired table can be locked as part of a larger
+// one.
 pub const most_pinned_variance = 1e-7
 
 pub data Pinned {
@@ -27,22 +28,56 @@ pub data Pinned {
   leeway: F64,
 }
 
-// Returns none if nothing is pinned, and fails if a group is itself invalid.
-pub fn find_pinned(original: Table, locked: Locks, groups: [List<Int>]) -> Pinned?
-    fails RepairError {
+pub data Findings {
+  pinned: Pinned?,
+  // The lowest variance of a combination that's nearly flat, but couldn't be pinned.
+  least_unpinned: F64?,
+}
+
+// Fails if a group is itself invalid.
+pub fn examine(original: Table, locked: Locks, groups: [List<Int>]) -> Findings fails RepairError {
   size = original.rows.size
-  var flat = List<Eigenpair>(), causes = Set<Cell>()
+  var found = List<List<Eigenpair>>(), limit = most_pinned_variance
   for group in groups {
-    found = flat_combinations(original, group)
-    if found.is_empty() { continue }
-    check_variance(original, locked, found[0])
-    flat.extend(found)
-    for i in group {
-      for j in group { causes.add((i, j)) }
+    combinations = flat_combinations(original, group)
+    if combinations.first() is some(lowest) {
+      check_variance(original, locked, lowest)
+      if has_leverage(locked, size, group, combinations) {
+        limit = matrices.rounding_allowance(size)
+      }
     }
+
+    found.push(combinations)
   }
 
-  if flat.is_empty() { none } else { merge(size, flat, causes) }
+  var flat = List<Eigenpair>(), causes = Set<Cell>(), unpinned = List<F64>()
+  for k, group in groups {
+    count = found[k].count(pair => pair.value <= limit)
+    flat.extend(found[k][..count])
+    unpinned.extend(found[k][count..].map(pair => pair.value))
+    if count > 0 { causes.extend(locks.cells_among(group)) }
+  }
+
+  Findings {
+    pinned: if flat.is_empty() { none } else { merge(size, flat, causes) },
+    least_unpinned: unpinned.min(),
+  }
+}
+
+// Pinning a combination that has a trace of variance takes away a trace of freedom, which is
+// usually harmless. But if an outside variable is locked to all of it but some members with tiny
+// weights, then it would drag their correlations with that variable far from the nearest table's.
+fn has_leverage(locked: Locks, size: Size, group: [Int], combinations: [Eigenpair]) -> Bool {
+  for other in 0..size {
+    free = group.filter(member => not locked.requires(member, other))
+    if free.size == group.size { continue }
+    weights = free.map(member => combinations.map(pair => pair.vector[member]))
+
+    // The lower bound leaves out weights that are only rounding.
+    if eigen.squared_singular_values(weights).any(square => 1e-14 < square < 1e-3) { return true }
+  }
+
+  false
 }
 
 // Groups that overlap find some of the same combinations, which have to count only once.

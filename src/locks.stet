@@ -6,6 +6,8 @@ import ./tables { Table }
 // A row and a column.
 pub type Cell = (Int, Int)
 
+pub fn cells_among(members: [Int]) -> List<Cell> { members.flat_map(i => members.map(j => (i, j))) }
+
 pub type Locks { pub readonly cells: Set<Cell> }
 
 pub fn Locks.new(cells: [Cell]) -> Locks { Locks { cells: Set.of(cells) } }

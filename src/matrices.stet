@@ -44,6 +44,11 @@ pub simd fn add_multiple(edit target: [F64], factor: F64, source: [F64]) {
 
 pub fn length(vector: [F64]) -> F64 { math.dot(vector, vector).sqrt() }
 
+pub fn transposed(matrix: Matrix) -> Matrix {
+  first = matrix.first() else return []
+  List.filled_by(first.size, column => matrix.map(row => row[column]))
+}
+
 // The rows and columns at these positions.
 pub fn submatrix(matrix: Matrix, members: [Int]) -> Matrix {
   build(members.size, (a, b) => matrix[members[a]][members[b]])

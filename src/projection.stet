@@ -48,6 +48,14 @@ pub data Projected {
 pub fn Problem.new(original: Table, trust: [F64], locked: Locks) -> Problem fails RepairError {
   size = original.rows.size
   locked_groups = groups.locked_groups(locked, size)
+  findings = groups.examine(original, locked, locked_groups)
+
+  // A table's lowest eigenvalue can't be above that of a locked group.
+  margin = if findings.least_unpinned is some(least) {
+    min(eigenvalue_margin, least / 2.0)
+  } else {
+    eigenvalue_margin
+  }
 
   // Only ratios of trust matter, and scales of at most 1 can't overflow.
   most = trust.max() else panic("an empty table needs no repair")
@@ -56,22 +64,20 @@ pub fn Problem.new(original: Table, trust: [F64], locked: Locks) -> Problem fail
     scales: trust.map(weight => (weight / most).sqrt()),
     required: locked.required_cells(size),
     blocks: responses.choose_groups(locked_groups),
-    floor: matrices.build(size, (i, j) => if i == j { eigenvalue_margin } else { 0.0 }),
+    floor: matrices.build(size, (i, j) => if i == j { margin } else { 0.0 }),
     // Restoring then can't use up the margin.
     tolerance: eigenvalue_margin / 4.0,
   }
 
-  if groups.find_pinned(original, locked, locked_groups) is some(pinned) { problem.pin(pinned) }
+  if findings.pinned is some(pinned) { problem.pin(pinned, margin) }
   problem
 }
 
 // Confines the search, and the margin, to the directions that the locks leave open.
-fn Problem.pin(edit self, pinned: groups.Pinned) {
+fn Problem.pin(edit self, pinned: groups.Pinned, margin: F64) {
   @floor = pinned.fixed_part
   for direction in pinned.open {
-    for i, weight in direction {
-      add_multiple(edit @floor[i], eigenvalue_margin * weight, direction)
-    }
+    for i, weight in direction { add_multiple(edit @floor[i], margin * weight, direction) }
   }
 
   @open = matrices.orthonormalized(

@@ -85,7 +85,7 @@ pub fn Responses.step_for(self, shortfall: [F64]) -> List<F64> {
 fn Block.step_for(self, shortfall: Matrix) -> Matrix {
   along_axes = matrices.in_basis(shortfall, @axes)
   step = matrices.build(@axes.size, (a, b) => along_axes[a][b] / @responses[a][b])
-  matrices.in_basis(step, matrices.build(@axes.size, (a, b) => @axes[b][a]))
+  matrices.in_basis(step, matrices.transposed(@axes))
 }
 
 // Chooses the groups that get a block. One that's tiny, or that repeats much of larger ones, costs
@@ -93,7 +93,7 @@ fn Block.step_for(self, shortfall: Matrix) -> Matrix {
 pub fn choose_groups(groups: [List<Int>]) -> List<List<Int>> {
   var chosen = List<List<Int>>(), taken = Set<Cell>()
   for members in groups.filter(group => group.size >= 4).sorted_by(group => -group.size) {
-    cells = members.flat_map(i => members.map(j => (i, j)))
+    cells = locks.cells_among(members)
     if 4 * cells.count(cell => taken.has(cell)) > cells.size { continue }
     taken.extend(cells)
     chosen.push(members)
