@@ -330,3 +330,12 @@ test "a failure says what went wrong" {
   expect "{RepairError.not_converged(2)}"
     == "the repair hadn't settled on a valid table after 2 rounds"
 }
+
+test "a table of a hundred variables is repaired" {
+  set_time_limit(120s)
+  var rng = random.new(1)
+  mixed =
+    samples.mix(samples.measured(edit rng, 100, 200), guessed(edit rng, 100), (i, _) => i < 20)
+  weights = List.filled_by(100, i => F64(1 + i % 5))
+  expect_true_explanation(mixed.table, repair(mixed.table, trusting(weights), mixed.locks, 50))
+}
