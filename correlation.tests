@@ -202,14 +202,23 @@ fn room_in_ring(sides: [F64]) -> F64 {
   room
 }
 
-test "a ring of locks is called impossible exactly when it is" (seed: u32) {
-  var rng = random.new(seed)
-  sides = List.filled_by(4, _ => (math.pi * rng.float()).cos())
-  if room_in_ring(sides) >= 0.0 {
+fn expect_right_verdict(sides: [F64]) {
+  if room_in_ring(sides) >= -1e-12 {
     expect repair(ring(sides), locks: locking_pairs(ring_sides)) succeeds
   } else {
     expect repair(ring(sides), locks: locking_pairs(ring_sides)) fails :impossible_locks(_)
   }
+}
+
+test "a ring of locks is called impossible exactly when it is" (seed: u32) {
+  var rng = random.new(seed)
+  expect_right_verdict(List.filled_by(4, _ => (math.pi * rng.float()).cos()))
+}
+
+test "a tight ring gets the right verdict when a side is a hair short of 1 or -1" {
+  expect_right_verdict([-0.78877078, -0.99999991133, 0.19506997, 0.75956186])
+  expect_right_verdict([-0.99999998951, -0.72739698, 0.65762272, -0.03864395])
+  expect_right_verdict([0.03894791, 0.9849681, 0.21801393, 0.99999990985])
 }
 
 test "variables that are locked at 1 or -1 share a compromise, by their trust" {
@@ -270,11 +279,7 @@ test "every ring of round numbers is repaired or refused rightly, even if it has
   values = [-1.0, -0.8, 0.0, 0.6, 0.8, 1.0]
   for n in 0..6 * 6 * 6 * 6 {
     sides = [values[n % 6], values[n / 6 % 6], values[n / 36 % 6], values[n / 216]]
-    if room_in_ring(sides) >= -1e-12 {
-      expect repair(ring(sides), locks: locking_pairs(ring_sides)) succeeds
-    } else {
-      expect repair(ring(sides), locks: locking_pairs(ring_sides)) fails :impossible_locks(_)
-    }
+    expect_right_verdict(sides)
   }
 }
 

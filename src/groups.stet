@@ -26,7 +26,11 @@ pub data Pinned {
   causes: Set<Cell>,
   // How far from the open directions a valid table with those locks can be, at most.
   leeway: F64,
+  // Whether any of the combinations has more variance than rounding would explain.
+  is_inexact: Bool,
 }
+
+pub type Pinning = nearly_flat | exactly_flat
 
 pub data Findings {
   pinned: Pinned?,
@@ -35,14 +39,15 @@ pub data Findings {
 }
 
 // Fails if a group is itself invalid.
-pub fn examine(original: Table, locked: Locks, groups: [List<Int>]) -> Findings fails RepairError {
+pub fn examine(original: Table, locked: Locks, groups: [List<Int>], pinning: Pinning) -> Findings
+    fails RepairError {
   size = original.rows.size
   var found = List<List<Eigenpair>>(), limit = most_pinned_variance
   for group in groups {
     combinations = flat_combinations(original, group)
     if combinations.first() is some(lowest) {
       check_variance(original, locked, lowest)
-      if has_leverage(locked, size, group, combinations) {
+      if pinning is :exactly_flat or has_leverage(locked, size, group, combinations) {
         limit = matrices.rounding_allowance(size)
       }
     }
@@ -97,6 +102,7 @@ fn merge(size: Size, flat: [Eigenpair], causes: Set<Cell>) -> Pinned {
     fixed_part: matrices.in_basis(eigen.compose(size, flat, variance => variance), once),
     causes,
     leeway: 2.0 * (F64(size) * total_variance).sqrt() + total_variance,
+    is_inexact: flat.any(pair => pair.value > matrices.rounding_allowance(size)),
   }
 }
 

@@ -31,6 +31,7 @@ pub type Problem {
   open: Matrix? = none,
   pinning_locks: Set<Cell> = Set(),
   leeway: F64 = 0.0,
+  pub readonly has_inexact_pins: Bool = false,
 }
 
 pub data Projected {
@@ -45,10 +46,11 @@ pub data Projected {
   error: F64,
 }
 
-pub fn Problem.new(original: Table, trust: [F64], locked: Locks) -> Problem fails RepairError {
+pub fn Problem.new(original: Table, trust: [F64], locked: Locks, pinning: groups.Pinning) -> Problem
+    fails RepairError {
   size = original.rows.size
   locked_groups = groups.locked_groups(locked, size)
-  findings = groups.examine(original, locked, locked_groups)
+  findings = groups.examine(original, locked, locked_groups, pinning)
 
   // A table's lowest eigenvalue can't be above that of a locked group.
   margin = if findings.least_unpinned is some(least) {
@@ -85,6 +87,7 @@ fn Problem.pin(edit self, pinned: groups.Pinned, margin: F64) {
   )
   @pinning_locks = pinned.causes
   @leeway = pinned.leeway
+  @has_inexact_pins = pinned.is_inexact
 
   // Groups that overlap may disagree by this much about what they pin.
   @tolerance = groups.most_pinned_variance

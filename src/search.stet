@@ -20,19 +20,37 @@ pub fn nearest(original: Table, trust: [F64], locked: Locks, max_rounds: Size) -
 
   if forced.with_forced_entries(original, locked) is some((filled, more_locks)) {
     // A failure here could blame locks that the caller never set, so the search below names them.
-    { return alternate(filled, trust, more_locks, max_rounds) } catch :impossible_locks(_) {}
+    { return solve(filled, trust, more_locks, max_rounds) } catch :impossible_locks(_) {}
   }
 
-  alternate(original, trust, locked, max_rounds)
+  solve(original, trust, locked, max_rounds)
 }
 
-fn alternate(original: Table, trust: [F64], locked: Locks, max_rounds: Size) -> (Table, Int)
+fn solve(original: Table, trust: [F64], locked: Locks, max_rounds: Size) -> (Table, Int)
     fails RepairError {
   claim if succeeds { result.0.is_valid() and locked.are_kept(original, result.0) }
 
-  problem = Problem(original, trust, locked)
+  problem = Problem(original, trust, locked, :nearly_flat)
+  if not problem.has_inexact_pins { return alternate(problem, original, locked, 0, max_rounds) }
+
+  // Whether the locks can hold may hang on the trace of freedom that pinning took away, so half of
+  // the rounds are kept for a second try.
+  alternate(problem, original, locked, 0, max_rounds / 2) catch :not_converged(used) {
+    alternate(Problem(original, trust, locked, :exactly_flat), original, locked, used, max_rounds)
+  }
+}
+
+fn alternate(
+  problem: Problem,
+  original: Table,
+  locked: Locks,
+  rounds_used: Int,
+  max_rounds: Size,
+) -> (Table, Int) fails RepairError {
+  claim if succeeds { result.0.is_valid() and locked.are_kept(original, result.0) }
+
   var correction = problem.no_correction(), steps = Accelerator()
-  for round in 1..=max_rounds {
+  for round in rounds_used + 1..=max_rounds {
     projected = problem.project(correction) else fail :not_converged(round)
     if projected.error <= problem.tolerance {
       restored = locked.restore(original, projected.matrix)
