@@ -255,11 +255,11 @@ test "two singular blocks that overlap can be locked" (seed: u32) {
 }
 
 test "the variables that two singular blocks share can be nearly alike" {
-  seed = each(10, 31, 37)
+  seed = each(10, 31, 37, 4118044599)
   var rng = random.new(seed)
   truth = samples.measured(edit rng, 8, 2)
   expect truth.rows[2][3] > 0.9999
-  expect_repairs_around(truth, 0, (i, j) => i < 4 or j >= 2)
+  expect_repairs_around(truth, u32(seed), (i, j) => i < 4 or j >= 2)
 }
 
 test "a repaired table can be locked when a variable is added to it" (seed: u32) {

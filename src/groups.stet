@@ -87,35 +87,47 @@ fn has_leverage(locked: Locks, size: Size, group: [Int], combinations: [Eigenpai
 
 // Groups that overlap find some of the same combinations, which have to count only once.
 fn merge(size: Size, flat: [Eigenpair], causes: Set<Cell>) -> Pinned {
-  variances = flat.map(pair => pair.value.abs() + F64.epsilon() * F64(size))
-  largest = variances.max() else panic("something is pinned")
+  // Rounding noise would be magnified below, so it counts as no variance.
+  noise = matrices.rounding_allowance(size)
+  variances = eigen.compose(size, flat, variance => if variance > noise { variance } else { 0.0 })
+  largest = flat.map(pair => pair.value).max() else panic("something is pinned")
+  is_inexact = largest > noise
 
   // Each eigenvalue says how many times the combinations cover a direction. The difference of two
   // that are nearly alike is barely covered, and may have real variance, so it's left open.
   coverage = eigen.decompose(eigen.compose(size, flat, _ => 1.0))
-  least_coverage = min(largest / most_pinned_variance, 1.0) / 10.0
+  least_coverage = if is_inexact {
+    0.1 * largest / most_pinned_variance
+  } else {
+    1e-13 * coverage[size - 1].value
+  }
+
   open_count = coverage.count(pair => pair.value < least_coverage)
   once = eigen.compose(size, coverage[open_count..], times => 1.0 / times.sqrt())
-  total_variance = math.sum(variances) / coverage[open_count].value
+  total_variance = math.sum_of(flat, pair => pair.value.abs() + F64.epsilon() * F64(size))
+    / coverage[open_count].value
   Pinned {
     open: coverage[..open_count].map(pair => refined(pair.vector, flat, coverage[open_count..])),
-    fixed_part: matrices.in_basis(eigen.compose(size, flat, variance => variance), once),
+    fixed_part: matrices.in_basis(variances, once),
     causes,
     leeway: 2.0 * (F64(size) * total_variance).sqrt() + total_variance,
-    is_inexact: flat.any(pair => pair.value > matrices.rounding_allowance(size)),
+    is_inexact,
   }
 }
 
 // Rounding tilts an open direction toward those that are barely covered, by enough to fail the
-// factoring check. One step of iterative refinement sets it straight.
+// factoring check. Iterative refinement sets it straight.
 fn refined(direction: [F64], flat: [Eigenpair], covered: [Eigenpair]) -> List<F64> {
-  var tilt = List.filled(direction.size, 0.0), straight = copy direction
-  for pair in flat {
-    add_multiple(edit tilt, math.dot(pair.vector, direction), pair.vector)
-  }
+  var straight = copy direction
+  for _ in 0..4 {
+    var tilt = List.filled(direction.size, 0.0)
+    for pair in flat {
+      add_multiple(edit tilt, math.dot(pair.vector, straight), pair.vector)
+    }
 
-  for pair in covered {
-    add_multiple(edit straight, -math.dot(pair.vector, tilt) / pair.value, pair.vector)
+    for pair in covered {
+      add_multiple(edit straight, -math.dot(pair.vector, tilt) / pair.value, pair.vector)
+    }
   }
 
   straight

@@ -7,11 +7,20 @@
 
 import ./accelerator { Accelerator }
 import ./blame
+import ./eigen
 import ./failures { RepairError }
 import ./forced
 import ./locks { Locks }
+import ./matrices { Matrix }
 import ./projection { Problem }
 import ./tables { Table }
+
+// Rounding can keep the search from ever reaching its tolerance. If it has come this close, and
+// then goes this many rounds without coming closer, its closest round is polished instead.
+const close_enough = 1e-5
+const patience = 500
+
+type Closest { matrix: Matrix, error: F64, round: Int }
 
 // Returns the nearest valid table, and the number of rounds that it took.
 pub fn nearest(original: Table, trust: [F64], locked: Locks, max_rounds: Size) -> (Table, Int)
@@ -49,9 +58,11 @@ fn alternate(
 ) -> (Table, Int) fails RepairError {
   claim if succeeds { result.0.is_valid() and locked.are_kept(original, result.0) }
 
-  var correction = problem.no_correction(), steps = Accelerator()
-  for round in rounds_used + 1..=max_rounds {
-    projected = problem.project(correction) else fail :not_converged(round)
+  var correction = problem.no_correction(), steps = Accelerator(), round = rounds_used
+  var closest: Closest? = none
+  while round < max_rounds {
+    round += 1
+    projected = problem.project(correction) else break
     if projected.error <= problem.tolerance {
       restored = locked.restore(original, projected.matrix)
       if restored.is_valid() { return (restored, round) }
@@ -62,8 +73,35 @@ fn alternate(
       fail :impossible_locks(pairs)
     }
 
+    if projected.error < (closest?.error else close_enough) {
+      closest = Closest { matrix: projected.matrix, error: projected.error, round }
+    }
+
+    if closest is some(best) and round - best.round >= patience { break }
     correction =
       steps.next(correction, projected.shortfall, wanted => projected.responses.step_for(wanted))
+  }
+
+  best = closest else fail :not_converged(round)
+  polish(best.matrix, original, locked, round, max_rounds)
+}
+
+// Alternates with no correction, which leads from a nearly valid matrix to a valid one close by.
+fn polish(
+  start: Matrix,
+  original: Table,
+  locked: Locks,
+  rounds_used: Int,
+  max_rounds: Size,
+) -> (Table, Int) fails RepairError {
+  claim if succeeds { result.0.is_valid() and locked.are_kept(original, result.0) }
+
+  var rows = locked.restore(original, start).rows
+  for round in rounds_used + 1..=max_rounds {
+    kept = eigen.compose(rows.size, eigen.decompose(rows), value => max(value, 0.0))
+    restored = locked.restore(original, kept)
+    if restored.is_valid() { return (restored, round) }
+    rows = restored.rows
   }
 
   fail :not_converged(max_rounds)
