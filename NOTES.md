@@ -15,3 +15,17 @@
 6. The explanation is true: the changes are the ones that were made, largest first, and the
    combination did have a negative variance in my table.
 7. I'm only told that my locks are impossible if they are.
+
+## Other rules
+- If a table's halves, or its diagonal and 1, differ by at most 1e-6, that's taken as rounding: the
+  lower half is kept and the diagonal is set to 1. "Unchanged" and "untouched" refer to that table.
+- An entry outside -1 to 1 is accepted and repaired. Locking one is impossible.
+- A table with no variables, or with one, is valid.
+- A lock may name its pair in either order, be repeated, or be on the diagonal.
+- A change names its pair in the table's order, and every entry that moved at all is listed.
+- A conflict ignores trust and locks. Its weights apply to standardized variables and their squares
+  add up to 1. The heaviest is first and positive, and any below 1e-9 is left out.
+- The locks that are named as impossible can't hold together, but may not be the fewest that can't.
+- If variables whose pairs are all locked have a combination with a variance of at most 1e-7, it may
+  be treated as uncorrelated with the rest. That can leave entries slightly off the nearest table's,
+  typically by under 1e-3.
