@@ -283,17 +283,30 @@ test "every ring of round numbers is repaired or refused rightly, even if it has
   }
 }
 
-test "the repair around a singular block is near the independent method's" (seed: u32) {
+fn expect_nearest_around_singular_block(seed: u32) {
   var rng = random.new(seed)
   truth = samples.measured(edit rng, 5, 2)
   weights = List.filled_by(5, _ => F64(10).pow(rng.float()))
   mixed = samples.mix(truth, guessed(edit rng, 5), (i, _) => i < 3)
 
-  // That method needs a positive definite block. Loosening this one by 1e-7 moves the answer by
-  // some multiple of the square root of that.
-  loosened = matrices.build(5, (i, j) => if i == j { 1.0 } else { truth.rows[i][j] * (1.0 - 1e-7) })
-  expected = reference.nearest(mixed.table.rows, weights, mixed.free, loosened)
+  // The independent method needs a positive definite block. Loosening this one moves the answer in
+  // proportion to the square root of the amount, so two amounts let us cancel that.
+  answers = [1e-7, 4e-7].map(amount => {
+    loosened =
+      matrices.build(5, (i, j) => if i == j { 1.0 } else { truth.rows[i][j] * (1.0 - amount) })
+    reference.nearest(mixed.table.rows, weights, mixed.free, loosened)
+  })
+
+  expected = matrices.build(5, (i, j) => 2.0 * answers[0][i][j] - answers[1][i][j])
   expect_near(repair(mixed.table, trusting(weights), mixed.locks).table, labeled(expected), 3e-3)
+}
+
+test "the repair around a singular block is near the independent method's" (seed: u32) {
+  expect_nearest_around_singular_block(seed)
+}
+
+test "a singular block whose answer is sensitive to loosening" {
+  expect_nearest_around_singular_block(3458367608)
 }
 
 test "two variables that are locked as almost alike don't force a pair that has room" {
