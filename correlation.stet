@@ -51,6 +51,13 @@ pub fn repair(
 
   claim if succeeds { (result.conflict is none) == original.is_valid() }
 
+  claim if succeeds {
+    explain.were_all_made(result.changes, original, result.table)
+      and explain.leave_none_out(result.changes, original, result.table)
+      and explain.repeat_no_pair(result.changes)
+      and explain.are_largest_first(result.changes)
+  }
+
   spec is_trust_usable = every label, weight in trust {
     original.labels.has(label) and weight.is_finite() and weight > 0.0
   }
@@ -110,4 +117,8 @@ fn position(original: Table, label: Str) -> Int fails RepairError {
 }
 
 // Returns at most `count` changes, with the largest first.
-pub fn Repair.largest_changes(self, count: Size) -> [Change] { @changes.first_items(count) }
+pub fn Repair.largest_changes(self, count: Size) -> [Change] {
+  claim identical(result, @changes[..min(count, @changes.size)])
+
+  @changes.first_items(count)
+}

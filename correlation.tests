@@ -21,7 +21,8 @@ fn expect_true_explanation(original: Table, repaired: Repair) {
   for k, change in repaired.changes {
     i = original.labels.find(change.pair.first) else panic("the label is the table's")
     j = original.labels.find(change.pair.second) else panic("the label is the table's")
-    expect change.before == replayed[i][j] and change.after != change.before
+    expect i < j and change.before == replayed[i][j] and change.after != change.before
+    expect change.amount() == max(change.before, change.after) - min(change.before, change.after)
     expect k == 0 or change.amount() <= repaired.changes[k - 1].amount()
     replayed[i][j] = change.after
     replayed[j][i] = change.after

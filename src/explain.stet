@@ -37,9 +37,25 @@ pub fn find_conflict(original: Table) -> Conflict? {
 // Lists each pair whose correlation differs between two tables of the same variables, with the
 // largest change first.
 pub fn list_changes(original: Table, repaired: Table) -> List<Change> {
+  proved require repaired.labels == original.labels
+  claim were_all_made(result, original, repaired)
+  claim leave_none_out(result, original, repaired)
+  claim repeat_no_pair(result)
+  claim are_largest_first(result)
+
   var changes = List<Change>()
   for i, row in original.rows {
+    invariant repeat_no_pair(changes)
+    invariant every change in changes { not original.labels[i..].has(change.pair.first) }
+
     for j in i + 1..row.size {
+      invariant repeat_no_pair(changes)
+      invariant every change in changes {
+        not original.labels[i + 1..].has(change.pair.first)
+          and (change.pair.first != original.labels[i]
+            or not original.labels[j..].has(change.pair.second))
+      }
+
       after = repaired.rows[i][j]
       if after == row[j] { continue }
       pair = Pair(original.labels[i], original.labels[j])
@@ -49,6 +65,44 @@ pub fn list_changes(original: Table, repaired: Table) -> List<Change> {
 
   changes.sort_by(change => -change.amount())
   changes
+}
+
+pub spec fn were_all_made(changes: [Change], original: Table, repaired: Table) -> Bool {
+  every change in changes {
+    change.before != change.after
+      and original.get(change.pair.first, change.pair.second) is some(before)
+      and repaired.get(change.pair.first, change.pair.second) is some(after)
+      and identical(change.before, before)
+      and identical(change.after, after)
+  }
+}
+
+// Each pair that moved is listed, and is named in the table's order.
+pub spec fn leave_none_out(changes: [Change], original: Table, repaired: Table) -> Bool {
+  repaired.labels == original.labels and every i in 0..original.rows.size {
+    every j in i + 1..original.rows.size {
+      identical(repaired.rows[i][j], original.rows[i][j])
+        or repaired.rows[i][j] == original.rows[i][j]
+        or any change in changes {
+          change.pair.first == original.labels[i] and change.pair.second == original.labels[j]
+        }
+    }
+  }
+}
+
+pub spec fn repeat_no_pair(changes: [Change]) -> Bool {
+  every k, change in changes {
+    every other in 0..changes.size { other == k or changes[other].pair != change.pair }
+  }
+}
+
+// This doesn't call `amount`, so that it can't share a mistake with the sort.
+pub spec fn are_largest_first(changes: [Change]) -> Bool {
+  every k, later in changes {
+    every earlier in changes[..k] {
+      not ((earlier.after - earlier.before).abs() < (later.after - later.before).abs())
+    }
+  }
 }
 
 // How far the correlation moved, in either direction.

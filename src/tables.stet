@@ -4,10 +4,17 @@ import ./matrices { Matrix }
 
 pub type Table { pub readonly labels: List<Text>, pub readonly rows: List<List<F64>> }
   claim @rows.size == @labels.size and every row in @rows { row.size == @labels.size }
+  claim are_distinct(@labels)
   claim every i in 0..@rows.size { @rows[i][i] == 1.0 }
   claim every i in 0..@rows.size {
     every j in 0..@rows.size { identical(@rows[i][j], @rows[j][i]) }
   }
+
+spec fn are_distinct(labels: [Text]) -> Bool {
+  every i in 0..labels.size {
+    every j in 0..i { labels[i] != labels[j] }
+  }
+}
 
 pub data Pair { first: Text, second: Text }
 
@@ -60,6 +67,8 @@ pub fn Table.new(labels: [Text], rows: [List<F64>]) -> Table fails TableError {
 }
 
 fn check_labels(labels: [Text]) fails TableError {
+  claim succeeds == are_distinct(labels)
+
   for i, label in labels {
     if labels[..i].has(label) { fail :repeated_label(label) }
   }
@@ -82,6 +91,7 @@ fn check_entries(labels: [Text], rows: [List<F64>]) fails TableError {
 
 // Makes a table from the entries below a matrix's diagonal.
 pub fn from_lower_half(labels: [Text], matrix: [List<F64>]) -> Table {
+  proved require are_distinct(labels)
   claim result.labels == labels
   claim every i in 0..labels.size {
     every j in 0..i { identical(result.rows[i][j], matrix[i][j]) }
