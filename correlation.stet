@@ -50,6 +50,7 @@ pub fn repair(
   }
 
   claim if succeeds { (result.conflict is none) == original.is_valid() }
+  claim if succeeds { identical(result.conflict, find_conflict(original)) }
 
   claim if succeeds {
     explain.were_all_made(result.changes, original, result.table)

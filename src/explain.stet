@@ -17,6 +17,15 @@ const least_weight = 1e-9
 // Returns the combination with the most negative variance, or none if the table is valid.
 pub fn find_conflict(original: Table) -> Conflict? {
   claim (result is none) == original.is_valid()
+  claim if result is some(conflict) { conflict.terms.size > 0 and conflict.terms[0].weight > 0.0 }
+
+  claim if result is some(conflict) {
+    every k, term in conflict.terms {
+      original.labels.has(term.label)
+        and term.weight.abs() >= 1e-9
+        and every earlier in conflict.terms[..k] { earlier.weight.abs() >= term.weight.abs() }
+    }
+  }
 
   if original.is_valid() { return none }
   lowest = eigen.decompose(original.rows)[0]
@@ -29,8 +38,10 @@ pub fn find_conflict(original: Table) -> Conflict? {
   terms.sort_by(term => -term.weight.abs())
 
   // Either sign gives the same variance, and a positive first term reads better.
-  sign = terms[0].weight.sign()
-  for edit term in terms { term.weight *= sign }
+  if terms[0].weight < 0.0 {
+    terms = terms.map(term => Term { ..term, weight: -term.weight })
+  }
+
   Conflict { terms, variance: lowest.value }
 }
 

@@ -40,6 +40,19 @@ pub fn nearest(original: Rows, trust: [F64], free: [(Int, Int)], start: Rows) ->
   rows
 }
 
+// Whether every eigenvalue of a symmetric matrix is above `bound`, by the signs of its pivots.
+pub fn is_above(take rows: Rows, bound: F64) -> Bool {
+  for k in 0..rows.size {
+    pivot = rows[k][k] - bound
+    if not (pivot > 0.0) { return false }
+    for i in k + 1..rows.size {
+      for j in k + 1..rows.size { rows[i][j] -= rows[i][k] / pivot * rows[k][j] }
+    }
+  }
+
+  true
+}
+
 // Gauss-Jordan elimination, which needs no pivoting on a positive definite matrix.
 fn solve(take rows: Rows, take right: List<F64>) -> List<F64> {
   for pivot in 0..rows.size {
