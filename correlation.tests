@@ -222,6 +222,68 @@ test "a tight ring gets the right verdict when a side is a hair short of 1 or -1
   expect_right_verdict([0.03894791, 0.9849681, 0.21801393, 0.99999990985])
 }
 
+// What the independent method says of keeping just these locks.
+fn verdict_on(original: Table, locks: [Pair]) -> reference.Verdict {
+  var free = List<(Int, Int)>()
+  for i, a in original.labels {
+    for j, b in original.labels[..i] {
+      if not locks.has(Pair(a, b)) and not locks.has(Pair(b, a)) { free.push((i, j)) }
+    }
+  }
+
+  reference.verdict(original.rows, free)
+}
+
+fn expect_fair_blame(mixed: samples.Mixed, weights: [F64] = []) {
+  _ = repair(mixed.table, trusting(weights), mixed.locks) catch :impossible_locks(named) {
+    expect named.all(pair => mixed.locks.has(Pair(pair.second, pair.first)))
+    expect verdict_on(mixed.table, named) == :impossible
+    return
+  }
+
+  expect verdict_on(mixed.table, mixed.locks) != :impossible
+}
+
+test "scattered locks are kept, or those that are named can't hold by themselves" (seed: u32) {
+  var rng = random.new(seed)
+  size = rng.between(4, 9)
+  share = 0.2 + 0.6 * rng.float()
+  guesses = guessed(edit rng, size)
+  weights = List.filled_by(size, _ => F64(1000).pow(rng.float()))
+
+  // With no three variables all locked, only the search can find the contradiction.
+  has_triangles = rng.chance(0.3)
+  mixed = samples.mix(guesses, guesses, (i, j) => if has_triangles {
+    rng.chance(share)
+  } else {
+    (i + j) % 2 == 1 and rng.chance(0.8)
+  })
+
+  expect_fair_blame(mixed, weights)
+}
+
+test "so it is when singular locks are part of the contradiction" (seed: u32) {
+  var rng = random.new(seed)
+  size = rng.between(5, 8)
+  truth = samples.measured(edit rng, size, rng.between(1, 2))
+  guesses = samples.mix(truth, guessed(edit rng, size), (i, _) => i < 3).table
+  expect_fair_blame(samples.mix(guesses, guesses, (i, _) => i < 3 or rng.chance(0.3)))
+}
+
+test "so it is with locks of round numbers, which often leave no room to spare" (seed: u32) {
+  var rng = random.new(seed)
+  size = rng.between(5, 8)
+  values = [-1.0, -0.8, -0.6, -0.5, 0.0, 0.0, 0.5, 0.6, 0.8, 1.0]
+  rounded = matrices.mirrored(matrices.build(size, (i, j) => if i == j {
+    1.0
+  } else {
+    values[rng.below(10)]
+  }))
+
+  guesses = guessed(edit rng, size)
+  expect_fair_blame(samples.mix(labeled(rounded), guesses, (_, _) => rng.chance(0.35)))
+}
+
 test "variables that are locked at 1 or -1 share a compromise, by their trust" {
   sign = each(1.0, -1.0)
   repaired = repair(triangle(sign, 0.8, sign * 0.4), trusting([3.0]), [Pair("v0", "v1")])
