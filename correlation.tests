@@ -155,6 +155,17 @@ test "very uneven trust takes few rounds" {
   expect repair(guessed(edit rng, 30), trusting(weights), max_rounds: 60) succeeds
 }
 
+test "one variable can be trusted far more than the rest, wherever it is in the table" {
+  trust = each(1e9, 1e12, 1e18)
+  for (label, original, expected) in [
+    ("v0", triangle(0.9, 0.9, -0.9), triangle(0.9, 0.9, 0.62)),
+    ("v1", triangle(0.9, -0.9, 0.9), triangle(0.9, 0.62, 0.9)),
+    ("v2", triangle(-0.9, 0.9, 0.9), triangle(0.62, 0.9, 0.9)),
+  ] {
+    expect_near(repair(original, Map.of_pairs([(label, trust)])).table, expected, 1e-7)
+  }
+}
+
 fn locking_pairs(cells: [(Int, Int)]) -> List<Pair> { cells.map(((i, j)) => Pair("v{i}", "v{j}")) }
 
 fn failure_text(original: Table, locks: [Pair]) -> Text? {

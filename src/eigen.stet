@@ -36,6 +36,18 @@ pub fn decompose(matrix: Matrix) -> List<Eigenpair> {
   pairs
 }
 
+// The same, for a matrix whose rows and columns have been multiplied by very different scales. With
+// the largest last, their rounding errors don't swamp the small ones.
+pub fn decompose_scaled(matrix: Matrix, scales: [F64]) -> List<Eigenpair> {
+  if scales.is_sorted() { return decompose(matrix) }
+  order = List.filled_by(matrix.size, i => i).sorted_by(i => scales[i])
+  decompose(matrices.submatrix(matrix, order)).map(pair => {
+    var vector = List.filled(matrix.size, 0.0)
+    for k, i in order { vector[i] = pair.vector[k] }
+    Eigenpair { value: pair.value, vector }
+  })
+}
+
 // The same, for just the directions that an orthonormal basis spans.
 pub fn decompose_within(matrix: Matrix, basis: Matrix) -> List<Eigenpair> {
   decompose(matrices.in_basis(matrix, basis)).map(pair => {

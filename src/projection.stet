@@ -17,6 +17,9 @@ import ./tables { Table }
 // accepts the repaired table.
 const eigenvalue_margin = 1e-8
 
+// A required entry that's this near to its value only differs by rounding.
+const entry_rounding = 2e-14
+
 pub type Problem {
   original: Matrix,
   scales: List<F64>,
@@ -107,13 +110,19 @@ pub fn Problem.project(self, correction: [F64]) -> Projected? {
     if not matrices.magnitude(basis).is_finite() { return none }
     eigen.decompose_within(corrected, basis)
   } else {
-    eigen.decompose(corrected)
+    eigen.decompose_scaled(corrected, @scales)
   }
 
   kept = eigen.compose(size, pairs, value => max(value, 0.0))
   matrix = matrices.build(size, (i, j) => kept[i][j] / @scale(i, j) + @floor[i][j])
   gaps = @required.map(((i, j)) => @original[i][j] - matrix[i][j])
-  shortfall = @required.map(((i, j)) => (@original[i][j] - matrix[i][j]) * @scale(i, j))
+
+  // Rounding in a well-trusted entry would drown out what a little-trusted one still lacks.
+  shortfall = List.filled_by(gaps.size, k => {
+    (i, j) = @required[k]
+    if gaps[k].abs() <= entry_rounding { 0.0 } else { gaps[k] * @scale(i, j) }
+  })
+
   removed = Witness {
     weights: matrices.build(size, (i, j) => (kept[i][j] - corrected[i][j]) * @scale(i, j)),
     error: magnitude * (matrices.rounding_allowance(size) * F64(size) + @leeway),
