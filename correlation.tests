@@ -143,6 +143,36 @@ test "the repair is the table that an independent method finds" (seed: u32) {
   expect_true_explanation(mixed.table, repaired)
 }
 
+fn expect_finds_known_answer(
+  seed: u32,
+  size: Size,
+  rank: Size,
+  trust_ratio: F64,
+  locked_share: F64,
+) {
+  var rng = random.new(seed), lock_rng = random.stream(seed, 1)
+  answer = samples.measured(edit rng, size, rank)
+  weights = List.filled_by(size, _ => trust_ratio.pow(rng.float()))
+  mixed = samples.spoiled(edit rng, answer, rank, weights, (_, _) => lock_rng.chance(locked_share))
+  expect_near(repair(mixed.table, trusting(weights), mixed.locks).table, answer, 1e-5)
+}
+
+test "a known answer is found, for up to thirty variables with trust and locks" (seed: u32) {
+  size = 7 + Int(seed % 24)
+  expect_finds_known_answer(seed, size, size / 2 + 1, 1000.0, 0.2)
+}
+
+test "a known answer of low rank is found, however uneven the trust" (seed: u32) {
+  for ratio in [1.0, 1e3, 1e6, 1e9] {
+    expect_finds_known_answer(seed, 10, 1 + Int(seed % 4), ratio, 0.0)
+  }
+}
+
+test "a known answer is found for a hundred variables" {
+  set_time_limit(120s)
+  expect_finds_known_answer(1, 100, 30, 100.0, 0.1)
+}
+
 test "a lock that's close to 1 takes few rounds" {
   repaired = repair(triangle(0.999999, 0.9, -0.9), locks: [Pair("v0", "v1")], max_rounds: 100)
   limit = F64(0.5e-6).sqrt()

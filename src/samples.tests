@@ -2,6 +2,7 @@
 
 import math
 import random
+import ./eigen
 import ./matrices
 import ./tables { Pair, Table }
 
@@ -47,4 +48,37 @@ pub fn mix(truth: Table, guesses: Table, is_locked: fn(Int, Int) -> Bool) -> Mix
   }
 
   Mixed { table: tables.from_lower_half(guesses.labels, rows), locks, free }
+}
+
+// Spoils a singular table's free entries in such a way that it's still the nearest valid one, which
+// gives a problem of any size with a known answer. `answer` has to have this rank.
+//
+// Each push is along a combination u that has no variance in the answer, by u u' over the trust. No
+// valid table gives u less variance, so none lies any further that way.
+pub fn spoiled(
+  edit rng: random.Rng,
+  answer: Table,
+  rank: Size,
+  trust: [F64],
+  is_locked: fn(Int, Int) -> Bool,
+) -> Mixed {
+  size = answer.rows.size
+  var rows = copy answer.rows
+  for _ in 0..size {
+    members = rng.sample(List.filled_by(size, i => i), rank + 1)
+    flat = eigen.decompose(matrices.submatrix(answer.rows, members))[0]
+    expect flat.value.abs() <= 1e-14
+    push = matrices.build(rank + 1, (a, b) => if a == b {
+      0.0
+    } else {
+      flat.vector[a] / trust[members[a]] * flat.vector[b] / trust[members[b]]
+    })
+
+    strength = rng.float() / matrices.magnitude(push)
+    for a, i in members {
+      for b, j in members { rows[i][j] -= strength * push[a][b] }
+    }
+  }
+
+  mix(answer, tables.from_lower_half(answer.labels, rows), is_locked)
 }
