@@ -426,6 +426,51 @@ test "two variables that are locked as almost alike don't force a pair that has 
   expect (entry(repaired.table, "v2", "v3") - 0.3).abs() < 0.02
 }
 
+// How many of the first `count` tables end in :not_converged. Their locks are scattered, and come
+// from a valid table of this rank, so any other failure is a mistake.
+fn unsettled(
+  count: Size,
+  size: Size,
+  rank: Size,
+  locked_share: F64,
+  trust_ratio: F64 = 1.0,
+) -> Int {
+  var failures = 0
+  for seed in 0..count {
+    var rng = random.new(seed)
+    truth = samples.measured(edit rng, size, rank)
+    guesses = guessed(edit rng, size)
+    mixed = samples.mix(truth, guesses, (_, _) => rng.chance(locked_share))
+    weights = List.filled_by(size, _ => if rng.chance(0.3) { trust_ratio } else { 1.0 })
+    _ = repair(mixed.table, trusting(weights), mixed.locks) catch :not_converged(_) {
+      failures += 1
+    }
+  }
+
+  failures
+}
+
+test "ten variables settle, with 40% of the pairs locked from a table of rank 3" {
+  set_time_limit(120s)
+  expect unsettled(100, 10, 3, 0.4) == 0
+}
+
+test "twenty variables nearly always settle, with 30% locked from a table of rank 3" {
+  set_time_limit(120s)
+  expect unsettled(30, 20, 3, 0.3) <= 2
+}
+
+test "tables with no locks settle, even with a trust ratio of 1e12" {
+  set_time_limit(120s)
+  expect unsettled(100, 6, 18, 0.0, each(1.0, 1e6, 1e9, 1e12)) == 0
+}
+
+test "locks with room to spare settle up to a trust ratio of 1e6, and nearly always beyond it" {
+  set_time_limit(120s)
+  for ratio in [1.0, 1e3, 1e6] { expect unsettled(100, 6, 18, 0.3, ratio) == 0 }
+  expect unsettled(100, 6, 18, 0.3, 1e12) <= 3
+}
+
 test "any numbers at all end in a valid table or a failure" (
   entries: [F64; 3],
   weights: [F64; 2],

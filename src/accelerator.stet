@@ -8,9 +8,6 @@
 import math
 import ./matrices { add_multiple }
 
-// How many moves are remembered.
-const memory = 30
-
 // A step is accepted once the slope along it has fallen to between these shares of what it was.
 // Only slopes are compared, since near the answer rounding swamps differences in the function
 // itself.
@@ -30,9 +27,12 @@ type Line {
   too_far: F64? = none,
 }
 
-pub type Accelerator { moves: List<Move>, line: Line? }
+pub type Accelerator { memory: Size, moves: List<Move>, line: Line? }
 
-pub fn Accelerator.new() -> Accelerator { Accelerator { moves: [], line: none } }
+// `memory` is how many moves it remembers. With none, it only chooses how far each step goes.
+pub fn Accelerator.new(memory: Size = 30) -> Accelerator {
+  Accelerator { memory, moves: [], line: none }
+}
 
 // Takes the last correction and the shortfall that it left, and returns the next one to try.
 // `step_for` estimates the step that makes up a shortfall, and has to be linear and positive
@@ -52,8 +52,8 @@ pub fn Accelerator.next(
 
     step = line.direction.map(entry => entry * line.distance)
     drop = List.filled_by(shortfall.size, k => line.shortfall[k] - shortfall[k])
-    if @moves.size == memory { _ = @moves.remove(0) }
     @moves.push(Move { curvature: math.dot(step, drop), step, drop })
+    if @moves.size > @memory { _ = @moves.remove(0) }
   }
 
   fresh = Line { start: correction, shortfall, direction: extrapolate(@moves, shortfall, step_for) }

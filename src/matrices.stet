@@ -94,3 +94,30 @@ pub fn orthonormalized(rows: Matrix) -> Matrix {
 
   basis
 }
+
+// Returns the shortest vector whose dot products with independent rows are the wanted ones, and the
+// mix of the rows that makes it, by modified Gram-Schmidt. There has to be a row.
+pub fn shortest_solution(take rows: Matrix, take wanted: List<F64>) -> (List<F64>, List<F64>) {
+  var shares = List<List<F64>>(), squares = List<F64>()
+  for i in 0..rows.size {
+    var along = List<F64>()
+    for k in 0..i {
+      along.push(math.dot(rows[i], rows[k]) / squares[k])
+      add_multiple(edit rows[i], -along[k], rows[k])
+    }
+
+    wanted[i] -= math.dot(along, wanted[..i])
+    squares.push(math.dot(rows[i], rows[i]))
+    shares.push(along)
+  }
+
+  var solution = List.filled(rows[0].size, 0.0)
+  var mix = List.filled_by(rows.size, i => wanted[i] / squares[i])
+  for i, row in reverse rows {
+    // This dot product would be zero if rounding had left the rows at right angles.
+    add_multiple(edit solution, (wanted[i] - math.dot(row, solution)) / squares[i], row)
+    add_multiple(edit mix[..i], -mix[i], shares[i])
+  }
+
+  (solution, mix)
+}

@@ -119,3 +119,10 @@ test "one entry that isn't finite is noticed wherever it is" {
     }
   }
 }
+
+test "the shortest solution is found even for rows that are nearly alike" {
+  rows: Matrix = [[1.0, 1e-9, 0.0, 0.0], [1.0, 0.0, 1e-9, 0.0]]
+  (solution, mix) = shortest_solution(rows, [1e-9, -1e-9])
+  for k, expected in [0.0, 1.0, -1.0, 0.0] { expect (solution[k] - expected).abs() <= 1e-12 }
+  expect (mix[0] - 1e9).abs() <= 1e-3 and (mix[1] + 1e9).abs() <= 1e-3
+}

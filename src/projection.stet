@@ -24,7 +24,7 @@ pub type Problem {
   original: Matrix,
   scales: List<F64>,
   // The entries that have to keep their values. A correction has a number for each.
-  required: List<Cell>,
+  pub readonly required: List<Cell>,
   blocks: List<List<Int>>,
   // The repaired table is this, plus a matrix with no negative eigenvalues.
   floor: Matrix,
@@ -35,6 +35,7 @@ pub type Problem {
   pinning_locks: Set<Cell> = Set(),
   leeway: F64 = 0.0,
   pub readonly has_inexact_pins: Bool = false,
+  pub readonly smoothing: F64 = 0.0,
 }
 
 pub data Projected {
@@ -45,6 +46,8 @@ pub data Projected {
   // What restoring the required entries adds to the correction.
   shortfall: List<F64>,
   responses: Responses,
+  // The corrected original's eigenpairs, once it's scaled.
+  pairs: List<Eigenpair>,
   // How far the required entries are from their values, as a root of summed squares.
   error: F64,
 }
@@ -62,11 +65,9 @@ pub fn Problem.new(original: Table, trust: [F64], locked: Locks, pinning: groups
     eigenvalue_margin
   }
 
-  // Only ratios of trust matter, and scales of at most 1 can't overflow.
-  most = trust.max() else panic("an empty table needs no repair")
   var problem = Problem {
     original: original.rows,
-    scales: trust.map(weight => (weight / most).sqrt()),
+    scales: scales_for(trust),
     required: locked.required_cells(size),
     blocks: responses.choose_groups(locked_groups),
     floor: matrices.build(size, (i, j) => if i == j { margin } else { 0.0 }),
@@ -76,6 +77,40 @@ pub fn Problem.new(original: Table, trust: [F64], locked: Locks, pinning: groups
 
   if findings.pinned is some(pinned) { problem.pin(pinned, margin) }
   problem
+}
+
+// A problem with no pins, whose eigenvalues may go down to minus `slack`, and are removed gradually
+// as they near that.
+pub fn Problem.loosened(
+  original: Table,
+  trust: [F64],
+  locked: Locks,
+  slack: F64,
+  smoothing: F64,
+) -> Problem {
+  size = original.rows.size
+  Problem {
+    original: original.rows,
+    scales: scales_for(trust),
+    required: locked.required_cells(size),
+    blocks: [],
+    floor: matrices.build(size, (i, j) => if i == j { -slack } else { 0.0 }),
+    tolerance: slack,
+    smoothing,
+  }
+}
+
+// Only ratios of trust matter, and scales of at most 1 can't overflow.
+pub fn scales_for(trust: [F64]) -> List<F64> {
+  most = trust.max() else panic("an empty table needs no repair")
+  trust.map(weight => (weight / most).sqrt())
+}
+
+// The larger of the value and 0, with the corner rounded off so that 0 becomes the smoothing's
+// root.
+pub fn positive_part(value: F64, smoothing: F64) -> F64 {
+  if smoothing == 0.0 { return max(value, 0.0) }
+  max(value, 0.0) + 2.0 * smoothing / ((value * value + 4.0 * smoothing).sqrt() + value.abs())
 }
 
 // Confines the search, and the margin, to the directions that the locks leave open.
@@ -113,7 +148,7 @@ pub fn Problem.project(self, correction: [F64]) -> Projected? {
     eigen.decompose_scaled(corrected, @scales)
   }
 
-  kept = eigen.compose(size, pairs, value => max(value, 0.0))
+  kept = eigen.compose(size, pairs, value => positive_part(value, @smoothing))
   matrix = matrices.build(size, (i, j) => kept[i][j] / @scale(i, j) + @floor[i][j])
   gaps = @required.map(((i, j)) => @original[i][j] - matrix[i][j])
 
@@ -135,7 +170,8 @@ pub fn Problem.project(self, correction: [F64]) -> Projected? {
     shortfall,
     responses: Responses(pairs, @scales, @required, @blocks),
     error: matrices.length(gaps),
+    pairs,
   }
 }
 
-fn Problem.scale(self, i: Int, j: Int) -> F64 { @scales[i] * @scales[j] }
+pub fn Problem.scale(self, i: Int, j: Int) -> F64 { @scales[i] * @scales[j] }

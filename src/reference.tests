@@ -10,7 +10,8 @@ type Rows = List<List<F64>>
 pub fn nearest(original: Rows, trust: [F64], free: [(Int, Int)], start: Rows) -> Rows {
   var rows = copy start, barrier = 1e7
   while barrier > 1e-7 {
-    center(edit rows, free, original, free.map(((i, j)) => trust[i] * trust[j] / barrier))
+    costs = free.map(((i, j)) => trust[i] * trust[j] / barrier)
+    rows = centered(rows, free, original, costs) else break
     barrier /= 10.0
   }
 
@@ -27,11 +28,14 @@ pub fn verdict(original: Rows, free: [(Int, Int)]) -> Verdict {
   raised = math.sum_of(rows, row => math.sum_of(row, entry => entry.abs()))
   for i, edit row in rows { row[i] = raised }
   loop {
-    center(edit rows, free, original, free.map(_ => 0.0))
+    rows = centered(rows, free, original, free.map(_ => 0.0)) else return :borderline
 
     // The lowest eigenvalue is at least this. At the center, no other values can make it more than
     // the table's size times this, and twice that allows for being a little off center.
-    room = 1.0 / math.sum_of(inverse_factor(rows), row => math.dot(row, row))
+    room = 1.0 / math.sum_of(
+      inverse_factor(rows) else panic("the center is valid"),
+      row => math.dot(row, row),
+    )
     most_room = 2.0 * F64(rows.size) * room
     if room > rows[0][0] - 1.0 { return :possible }
     if most_room < rows[0][0] - 1.0 { return :impossible }
@@ -42,11 +46,12 @@ pub fn verdict(original: Rows, free: [(Int, Int)]) -> Verdict {
 
 // Minimizes the squared changes, each times its cost, less the log of the determinant. Each step is
 // found by least squares, since forming the Hessian would lose nearly singular tables to rounding.
-fn center(edit rows: Rows, free: [(Int, Int)], original: Rows, costs: [F64]) {
+// Returns none if rounding stops it even so.
+fn centered(take rows: Rows, free: [(Int, Int)], original: Rows, costs: [F64]) -> Rows? {
   roots = costs.map(cost => cost.sqrt())
   half = F64(0.5).sqrt()
   for _ in 0..200 {
-    inverse = inverse_factor(rows)
+    inverse = try inverse_factor(rows)
     var columns = List.filled(free.size, List<F64>()), wanted = List<F64>()
     for a in 0..rows.size {
       for b in 0..=a {
@@ -65,7 +70,7 @@ fn center(edit rows: Rows, free: [(Int, Int)], original: Rows, costs: [F64]) {
 
     (step, progress) = least_squares(columns, wanted)
     decrement = 2.0 * progress
-    if decrement < 1e-4 { return }
+    if decrement < 1e-4 { return rows }
 
     // A step that's damped by this much can't leave the valid tables.
     for at, (i, j) in free {
@@ -73,17 +78,17 @@ fn center(edit rows: Rows, free: [(Int, Int)], original: Rows, costs: [F64]) {
       rows[j][i] = rows[i][j]
     }
   }
+
+  none
 }
 
-// The inverse of a positive definite matrix's Cholesky factor.
-fn inverse_factor(take rows: Rows) -> Rows {
+// The inverse of a matrix's Cholesky factor, or none if it isn't positive definite.
+fn inverse_factor(take rows: Rows) -> Rows? {
   size = rows.size
   for i, edit row in rows { row.extend(List.filled_by(size, j => F64(Int(i == j)))) }
   for k in 0..size {
     root = rows[k][k].sqrt()
-    if not (root > 0.0) {
-      panic("rounding has taken the reference out of the valid tables")
-    }
+    if not (root > 0.0) { return none }
 
     for edit entry in rows[k] { entry /= root }
     for i in k + 1..size { subtract(edit rows[i], rows[k][i], rows[k]) }

@@ -12,6 +12,7 @@ import ./failures { RepairError }
 import ./forced
 import ./locks { Locks }
 import ./matrices { Matrix }
+import ./newton
 import ./projection { Problem }
 import ./tables { Table }
 
@@ -40,12 +41,33 @@ fn solve(original: Table, trust: [F64], locked: Locks, max_rounds: Size) -> (Tab
   claim if succeeds { result.0.is_valid() and locked.are_kept(original, result.0) }
 
   problem = Problem(original, trust, locked, :nearly_flat)
-  if not problem.has_inexact_pins { return alternate(problem, original, locked, 0, max_rounds) }
+  var used = 0
+
+  // Newton's method costs more, so it waits until the usual search has taken nearly as long. If it
+  // fails too, the usual search gets the rounds that are left.
+  if newton.cost_in_rounds(original.rows.size, locked) is some(cost)
+      and max(cost, patience) <= max_rounds / 2 {
+    {
+      return alternate(problem, original, locked, 0, max(cost, patience))
+    } catch :not_converged(rounds) {
+      used = rounds
+    }
+
+    {
+      return newton.nearest(original, trust, locked, used, max_rounds)
+    } catch :not_converged(rounds) {
+      used = rounds
+    }
+  }
+
+  if not problem.has_inexact_pins {
+    return alternate(problem, original, locked, used, max_rounds)
+  }
 
   // Whether the locks can hold may hang on the trace of freedom that pinning took away, so half of
   // the rounds are kept for a second try.
-  alternate(problem, original, locked, 0, max_rounds / 2) catch :not_converged(used) {
-    alternate(Problem(original, trust, locked, :exactly_flat), original, locked, used, max_rounds)
+  alternate(problem, original, locked, used, max_rounds / 2) catch :not_converged(rounds) {
+    alternate(Problem(original, trust, locked, :exactly_flat), original, locked, rounds, max_rounds)
   }
 }
 

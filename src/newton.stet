@@ -1,0 +1,166 @@
+// A slower search, for when the locks leave too little room for the usual one to settle.
+//
+// Its rounds are the same, but each step comes from the projection's whole derivative and not from
+// an estimate. It starts on a much loosened problem, which has plenty of room, and tightens that by
+// stages until the factoring check can't tell the difference.
+
+import math
+import ./accelerator { Accelerator }
+import ./blame
+import ./eigen { Eigenpair }
+import ./failures { RepairError }
+import ./locks { Locks }
+import ./matrices { Matrix }
+import ./projection { Problem, Projected }
+import ./tables { Table }
+
+// A stage typically takes under ten rounds. If it takes this many, rounding has stopped it.
+const most_rounds_per_stage = 100
+
+// With equal trust, the last stage's smoothing moves an entry by about the root of this at most.
+const last_smoothing = 1e-8
+
+// A step's equations may take this many numbers, which is 160 MB.
+const most_coefficients = 2e7
+
+// The whole search takes a few times as long as this many of the usual rounds. Returns none if it
+// would take too much memory.
+pub fn cost_in_rounds(size: Size, locked: Locks) -> Int? {
+  equations = (locked.required_cells(size).size + size) / 2
+  if F64(equations) * F64(size).powi(2) / 2.0 > most_coefficients { return none }
+  equations * equations / size
+}
+
+pub fn nearest(
+  original: Table,
+  trust: [F64],
+  locked: Locks,
+  rounds_used: Int,
+  max_rounds: Size,
+) -> (Table, Int) fails RepairError {
+  claim if succeeds { result.0.is_valid() and locked.are_kept(original, result.0) }
+
+  size = original.rows.size
+  var correction = List.filled(locked.required_cells(size).size, 0.0), round = rounds_used
+  var matrix = copy original.rows
+  for (slack, smoothing) in stages(size, trust) {
+    problem = Problem.loosened(original, trust, locked, slack, smoothing)
+    last_round = min(max_rounds, round + most_rounds_per_stage)
+    var steps = Accelerator(memory: 0), is_settled = false
+    while not is_settled {
+      if round >= last_round { fail :not_converged(round) }
+      round += 1
+      projected = problem.project(correction) else fail :not_converged(round)
+      if blame.impossible_locks(original, locked, projected.removed) is some(pairs) {
+        fail :impossible_locks(pairs)
+      }
+
+      // With no memory, this only asks about the round's own shortfall, and only if it needs a new
+      // direction.
+      correction = steps.next(correction, projected.shortfall, _ => {
+        step = Step(problem, projected)
+        is_settled = step.settles(projected, slack, smoothing)
+        matrix = step.matrix
+        step.correction
+      })
+    }
+  }
+
+  restored = locked.restore(original, matrix)
+  if not restored.is_valid() { fail :not_converged(round) }
+  (restored, round)
+}
+
+// Each stage's slack and smoothing. The smoothing falls tenfold each time, until even the least
+// trusted pair barely feels it.
+fn stages(size: Size, trust: [F64]) -> List<(F64, F64)> {
+  least_scale = projection.scales_for(trust).min() else panic("an empty table needs no repair")
+  slack = matrices.rounding_allowance(size) / 4.0
+  smoothing = max(last_smoothing * least_scale.powi(4), F64.smallest_normal())
+  count = (-min(slack, smoothing).log10()).floor().to_int() else panic("both are finite")
+  List.filled_by(count, k => {
+    progress = F64(k + 1) / F64(count)
+    (slack.pow(progress), smoothing.pow(progress))
+  })
+}
+
+// What would make up a round's whole shortfall, if the projection were linear.
+type Step {
+  // What to add to the correction.
+  correction: List<F64>,
+  // What the round's matrix would become. Its required entries are right to the last few digits,
+  // even once the correction is so large that no real round's are.
+  matrix: Matrix,
+  // The shortfall times the step, which is known as the squared Newton decrement.
+  decrement: F64,
+}
+
+// In the round's eigenvectors, the derivative just multiplies each entry by its survival. So
+// there's an unknown for each of those entries, and an equation for each required one. Solving them
+// as they are, and not by their normal equations, keeps the digits that tight locks need.
+fn Step.new(problem: Problem, projected: Projected) -> Step {
+  size = projected.pairs.size
+  parts = matrices.transposed(projected.pairs.map(pair => pair.vector))
+  gains = gains_of(projected.pairs, problem.smoothing)
+  lower = List
+    .filled_by(problem.required.size, k => (k, problem.required[k]))
+    .filter(((_, (i, j))) => j <= i)
+  equations = lower.map(((_, (i, j))) => equation(parts[i], parts[j], gains))
+  (solution, mix) =
+    matrices.shortest_solution(equations, lower.map(((k, _)) => projected.shortfall[k]))
+
+  var added = List.filled(size, List.filled(size, 0.0))
+  for at, (_, (i, j)) in lower {
+    added[i][j] += mix[at] / 2.0
+    added[j][i] += mix[at] / 2.0
+  }
+
+  along_eigenvectors = matrices.build(size, (a, b) => {
+    (row, column) = (max(a, b), min(a, b))
+    solution[row * (row + 1) / 2 + column] * gains[a][b]
+  })
+
+  moved = matrices.in_basis(along_eigenvectors, parts)
+  Step {
+    correction: problem.required.map(((i, j)) => added[i][j]),
+    matrix: matrices.build(
+      size,
+      (i, j) => projected.matrix[i][j] + moved[i][j] / problem.scale(i, j),
+    ),
+    decrement: math.dot(solution, solution),
+  }
+}
+
+// The root of each pair of eigenvectors' survival, shared between the two halves of the matrix.
+fn gains_of(pairs: [Eigenpair], smoothing: F64) -> Matrix {
+  kept = pairs.map(pair => projection.positive_part(pair.value, smoothing))
+  removed = pairs.map(pair => projection.positive_part(-pair.value, smoothing))
+  matrices.build(pairs.size, (a, b) => {
+    survival = (kept[a] + kept[b]) / (kept[a] + kept[b] + removed[a] + removed[b])
+    (if a == b { survival } else { survival / 2.0 }).sqrt()
+  })
+}
+
+// How each unknown moves the entry of two variables, given their parts in each eigenvector.
+fn equation(first: [F64], second: [F64], gains: Matrix) -> List<F64> {
+  var coefficients = List<F64>()
+  for a, row in gains {
+    for b in 0..a {
+      coefficients.push((first[a] * second[b] + first[b] * second[a]) * row[b])
+    }
+
+    coefficients.push(first[a] * second[a] * row[a])
+  }
+
+  coefficients
+}
+
+// Whether the step ends near enough to its stage's answer. A small decrement shows that. With very
+// uneven trust, rounding can keep that large, so a short step that has kept its room will also do.
+fn Step.settles(self, projected: Projected, slack: F64, smoothing: F64) -> Bool {
+  if @decrement <= smoothing / 4.0 { return true }
+  moved = matrices.build(@matrix.size, (i, j) => @matrix[i][j] - projected.matrix[i][j])
+  var raised = copy @matrix
+  for i, edit row in raised { row[i] += 2.0 * slack }
+  matrices.magnitude(moved) <= slack.sqrt() and matrices.can_factor(raised)
+}
