@@ -143,6 +143,47 @@ test "the repair is the table that an independent method finds" (seed: u32) {
   expect_true_explanation(mixed.table, repaired)
 }
 
+fn free_cells(original: Table, locks: [Pair]) -> List<(Int, Int)> {
+  var free = List<(Int, Int)>()
+  for i, a in original.labels {
+    for j, b in original.labels[..i] {
+      if not locks.has(Pair(a, b)) and not locks.has(Pair(b, a)) { free.push((i, j)) }
+    }
+  }
+
+  free
+}
+
+// The root of the changes' cost, where a change of 1 to the most trusted pair costs 1.
+fn distance(original: Table, rows: [List<F64>], weights: [F64]) -> F64 {
+  var cost = 0.0, unit = 0.0
+  for i, row in rows {
+    for j in 0..i {
+      cost += weights[i] * weights[j] * (row[j] - original.rows[i][j]).powi(2)
+      unit = max(unit, weights[i] * weights[j])
+    }
+  }
+
+  (cost / unit).sqrt()
+}
+
+// Compares a repair with the independent method's, even if the locks leave no room. That method
+// needs some, so it gets the least raise of the diagonal that it can start from.
+fn expect_nearest(
+  original: Table,
+  locks: [Pair],
+  weights: [F64],
+  repaired: Table,
+  share: F64 = 1e-3,
+) {
+  var raise = 1e-13, start = copy repaired.rows
+  while not reference.is_above(start, -raise / 2.0) { raise *= 2.0 }
+  for i, edit row in start { row[i] += raise }
+  best = reference.nearest(original.rows, weights, free_cells(original, locks), start)
+  least = distance(original, best, weights)
+  expect (distance(original, repaired.rows, weights) - least).abs() <= share * max(least, 1.0)
+}
+
 fn expect_finds_known_answer(
   seed: u32,
   size: Size,
@@ -265,14 +306,7 @@ test "a tight ring gets the right verdict when a side is a hair short of 1 or -1
 
 // What the independent method says of keeping just these locks.
 fn verdict_on(original: Table, locks: [Pair]) -> reference.Verdict {
-  var free = List<(Int, Int)>()
-  for i, a in original.labels {
-    for j, b in original.labels[..i] {
-      if not locks.has(Pair(a, b)) and not locks.has(Pair(b, a)) { free.push((i, j)) }
-    }
-  }
-
-  reference.verdict(original.rows, free)
+  reference.verdict(original.rows, free_cells(original, locks))
 }
 
 fn expect_fair_blame(mixed: samples.Mixed, weights: [F64] = []) {
@@ -424,6 +458,46 @@ test "two variables that are locked as almost alike don't force a pair that has 
 
   repaired = repair(original, locks: locking_pairs([(0, 1), (0, 2), (0, 3), (1, 2), (1, 3)]))
   expect (entry(repaired.table, "v2", "v3") - 0.3).abs() < 0.02
+}
+
+fn expect_nearest_with_scattered_locks(
+  edit rng: random.Rng,
+  truth: Table,
+  locked_share: F64,
+  trust_ratio: F64,
+  max_rounds: Size = 10_000,
+) {
+  guesses = guessed(edit rng, truth.rows.size)
+  mixed = samples.mix(truth, guesses, (_, _) => rng.chance(locked_share))
+  weights = truth.rows.map(_ => trust_ratio.pow(rng.float()))
+  repaired = repair(mixed.table, trusting(weights), mixed.locks, max_rounds)
+  expect_nearest(mixed.table, mixed.locks, weights, repaired.table)
+}
+
+test "a pin isn't kept if, through other locks, it drags a free entry by 0.44" {
+  var rng = random.new(1681)
+  truth = repair(guessed(edit rng, 6)).table
+  expect_nearest_with_scattered_locks(edit rng, truth, 0.7, 10.0)
+}
+
+test "nor is a pin of two variables that are almost alike, if it drags one by 0.04" {
+  var rng = random.new(579)
+  truth = samples.measured(edit rng, 7, 2)
+  expect_nearest_with_scattered_locks(edit rng, truth, 0.5, 1.0)
+}
+
+test "with too few rounds to do without such a pin, the repair fails and doesn't keep it" {
+  var rng = random.new(1681)
+  truth = repair(guessed(edit rng, 6)).table
+  expect expect_nearest_with_scattered_locks(edit rng, truth, 0.7, 10.0, 400) fails :not_converged(
+    _
+  )
+}
+
+test "scattered locks from a repaired table get the nearest repair" (seed: u32) {
+  var rng = random.new(seed)
+  truth = repair(guessed(edit rng, 6)).table
+  expect_nearest_with_scattered_locks(edit rng, truth, 0.7, 10.0)
 }
 
 // How many of the first `count` tables end in :not_converged. Their locks are scattered, and come

@@ -57,6 +57,11 @@ pub fn submatrix(matrix: Matrix, members: [Int]) -> Matrix {
 // The root of the summed squares of the entries.
 pub fn magnitude(matrix: Matrix) -> F64 { length(matrix.map(row => length(row))) }
 
+// The sum of the products of two matrices' entries.
+pub fn inner_product(a: Matrix, b: Matrix) -> F64 {
+  math.sum_of_pairs(a, b, (row, other) => math.dot(row, other))
+}
+
 pub fn normalized(vector: [F64]) -> List<F64> {
   divisor = length(vector)
   vector.map(entry => entry / divisor)

@@ -42,12 +42,12 @@ pub fn nearest(
 
   size = original.rows.size
   var correction = List.filled(locked.required_cells(size).size, 0.0), round = rounds_used
-  var matrix = copy original.rows
-  for (slack, smoothing) in stages(size, trust) {
+  plan = stages(size, trust)
+  for stage, (slack, smoothing) in plan {
     problem = Problem.loosened(original, trust, locked, slack, smoothing)
     last_round = min(max_rounds, round + most_rounds_per_stage)
-    var steps = Accelerator(memory: 0), is_settled = false
-    while not is_settled {
+    var steps = Accelerator(memory: 0), settled: Matrix? = none
+    while settled is none {
       if round >= last_round { fail :not_converged(round) }
       round += 1
       projected = problem.project(correction) else fail :not_converged(round)
@@ -59,16 +59,20 @@ pub fn nearest(
       // direction.
       correction = steps.next(correction, projected.shortfall, _ => {
         step = Step(problem, projected)
-        is_settled = step.settles(projected, slack, smoothing)
-        matrix = step.matrix
+        if step.settles(projected, slack, smoothing) { settled = step.matrix }
         step.correction
       })
+
+      if stage == plan.size - 1 and settled is some(matrix) {
+        restored = locked.restore(original, matrix)
+        if restored.is_valid() and problem.is_near_enough(projected, restored.rows) {
+          return (restored, round)
+        }
+      }
     }
   }
 
-  restored = locked.restore(original, matrix)
-  if not restored.is_valid() { fail :not_converged(round) }
-  (restored, round)
+  fail :not_converged(round)
 }
 
 // Each stage's slack and smoothing. The smoothing falls tenfold each time, until even the least

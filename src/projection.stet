@@ -20,6 +20,10 @@ const eigenvalue_margin = 1e-8
 // A required entry that's this near to its value only differs by rounding.
 const entry_rounding = 2e-14
 
+// Another table is noticeably nearer if it saves this share of the distance, or of the distance
+// that a change of 1 to the most trusted pair would make, if that's more.
+const noticeable_share = 3e-4
+
 pub type Problem {
   original: Matrix,
   scales: List<F64>,
@@ -172,6 +176,32 @@ pub fn Problem.project(self, correction: [F64]) -> Projected? {
     error: matrices.length(gaps),
     pairs,
   }
+}
+
+// Whether a round shows that no valid table with the required entries is noticeably nearer than
+// this one. By weak duality, none can have a squared distance that's lower by more than `excess`.
+pub fn Problem.is_near_enough(self, projected: Projected, rows: Matrix) -> Bool {
+  weights = projected.removed.weights
+  excess = @distance(rows, projected.matrix).powi(2)
+    + 2.0 * (matrices.inner_product(weights, rows) + @cost_of_pins(weights, rows))
+    - matrices.rounding_allowance(rows.size)
+
+  [second, first] = @scales.sorted().last_items(2) else panic("one variable needs no repair")
+  distance = @distance(rows, @original)
+  least = max(distance * distance - excess, 0.0).sqrt()
+  excess.is_finite() and distance - least <= noticeable_share * max(distance, first * second)
+}
+
+// Estimates what it would save to let the pinned combinations be correlated with the rest, as far
+// as their traces of variance allow. That's large if other locks give them leverage on a free
+// entry.
+fn Problem.cost_of_pins(self, weights: Matrix, rows: Matrix) -> F64 {
+  if not @has_inexact_pins { return 0.0 }
+  2.0 * matrices.inner_product(matrices.in_basis(@floor, weights), rows).abs().sqrt()
+}
+
+fn Problem.distance(self, a: Matrix, b: Matrix) -> F64 {
+  matrices.magnitude(matrices.build(a.size, (i, j) => (a[i][j] - b[i][j]) * @scale(i, j)))
 }
 
 pub fn Problem.scale(self, i: Int, j: Int) -> F64 { @scales[i] * @scales[j] }

@@ -11,9 +11,8 @@ import ./eigen
 import ./failures { RepairError }
 import ./forced
 import ./locks { Locks }
-import ./matrices { Matrix }
 import ./newton
-import ./projection { Problem }
+import ./projection { Problem, Projected }
 import ./tables { Table }
 
 // Rounding can keep the search from ever reaching its tolerance. If it has come this close, and
@@ -21,7 +20,7 @@ import ./tables { Table }
 const close_enough = 1e-5
 const patience = 500
 
-type Closest { matrix: Matrix, error: F64, round: Int }
+type Closest { projected: Projected, round: Int }
 
 // Returns the nearest valid table, and the number of rounds that it took.
 pub fn nearest(original: Table, trust: [F64], locked: Locks, max_rounds: Size) -> (Table, Int)
@@ -87,7 +86,10 @@ fn alternate(
     projected = problem.project(correction) else break
     if projected.error <= problem.tolerance {
       restored = locked.restore(original, projected.matrix)
-      if restored.is_valid() { return (restored, round) }
+      if restored.is_valid() {
+        if problem.is_near_enough(projected, restored.rows) { return (restored, round) }
+        fail :not_converged(round)
+      }
     }
 
     // If the locks are impossible, the correction grows without limit, until this can show it.
@@ -95,8 +97,8 @@ fn alternate(
       fail :impossible_locks(pairs)
     }
 
-    if projected.error < (closest?.error else close_enough) {
-      closest = Closest { matrix: projected.matrix, error: projected.error, round }
+    if projected.error < (closest?.projected.error else close_enough) {
+      closest = Closest { projected, round }
     }
 
     if closest is some(best) and round - best.round >= patience { break }
@@ -105,12 +107,13 @@ fn alternate(
   }
 
   best = closest else fail :not_converged(round)
-  polish(best.matrix, original, locked, round, max_rounds)
+  polish(problem, best.projected, original, locked, round, max_rounds)
 }
 
 // Alternates with no correction, which leads from a nearly valid matrix to a valid one close by.
 fn polish(
-  start: Matrix,
+  problem: Problem,
+  start: Projected,
   original: Table,
   locked: Locks,
   rounds_used: Int,
@@ -118,11 +121,15 @@ fn polish(
 ) -> (Table, Int) fails RepairError {
   claim if succeeds { result.0.is_valid() and locked.are_kept(original, result.0) }
 
-  var rows = locked.restore(original, start).rows
+  var rows = locked.restore(original, start.matrix).rows
   for round in rounds_used + 1..=max_rounds {
     kept = eigen.compose(rows.size, eigen.decompose(rows), value => max(value, 0.0))
     restored = locked.restore(original, kept)
-    if restored.is_valid() { return (restored, round) }
+    if restored.is_valid() {
+      if problem.is_near_enough(start, restored.rows) { return (restored, round) }
+      fail :not_converged(round)
+    }
+
     rows = restored.rows
   }
 
