@@ -168,15 +168,17 @@ fn distance(original: Table, rows: [List<F64>], weights: [F64]) -> F64 {
 }
 
 // Compares a repair with the independent method's, even if the locks leave no room. That method
-// needs some, so it gets the least raise of the diagonal that it can start from.
+// needs some, so it gets the least raise of the diagonal that it can start from. The `truth`
+// that the locks came from may need less than the repair does.
 fn expect_nearest(
   original: Table,
   locks: [Pair],
   weights: [F64],
   repaired: Table,
   share: F64 = 1e-3,
+  truth: Table? = none,
 ) {
-  var raise = 1e-13, start = copy repaired.rows
+  var raise = 1e-13, start = copy (truth else repaired).rows
   while not reference.is_above(start, -raise / 2.0) { raise *= 2.0 }
   for i, edit row in start { row[i] += raise }
   best = reference.nearest(original.rows, weights, free_cells(original, locks), start)
@@ -287,7 +289,8 @@ fn room_in_ring(sides: [F64]) -> F64 {
 
 fn expect_right_verdict(sides: [F64]) {
   if room_in_ring(sides) >= -1e-12 {
-    expect repair(ring(sides), locks: locking_pairs(ring_sides)) succeeds
+    repaired = repair(ring(sides), locks: locking_pairs(ring_sides))
+    expect_nearest(ring(sides), locking_pairs(ring_sides), [1.0; 4], repaired.table)
   } else {
     expect repair(ring(sides), locks: locking_pairs(ring_sides)) fails :impossible_locks(_)
   }
@@ -379,7 +382,9 @@ test "a chain of locks at 1 forces the rest" {
 fn expect_repairs_around(truth: Table, seed: u32, is_locked: fn(Int, Int) -> Bool) {
   var rng = random.stream(seed, 1)
   mixed = samples.mix(truth, guessed(edit rng, truth.rows.size), is_locked)
-  expect_true_explanation(mixed.table, repair(mixed.table, locks: mixed.locks))
+  repaired = repair(mixed.table, locks: mixed.locks)
+  expect_true_explanation(mixed.table, repaired)
+  expect_nearest(mixed.table, mixed.locks, truth.rows.map(_ => 1.0), repaired.table, 3e-4, truth)
 }
 
 test "a block with fewer observations than variables can be locked" (seed: u32) {
@@ -471,7 +476,7 @@ fn expect_nearest_with_scattered_locks(
   mixed = samples.mix(truth, guesses, (_, _) => rng.chance(locked_share))
   weights = truth.rows.map(_ => trust_ratio.pow(rng.float()))
   repaired = repair(mixed.table, trusting(weights), mixed.locks, max_rounds)
-  expect_nearest(mixed.table, mixed.locks, weights, repaired.table)
+  expect_nearest(mixed.table, mixed.locks, weights, repaired.table, truth: truth)
 }
 
 test "a pin isn't kept if, through other locks, it drags a free entry by 0.44" {
@@ -500,6 +505,32 @@ test "scattered locks from a repaired table get the nearest repair" (seed: u32) 
   expect_nearest_with_scattered_locks(edit rng, truth, 0.7, 10.0)
 }
 
+// With fewer than 1,000 rounds, Newton's method isn't tried, just as on a table that's too large
+// for it. The seeds are some that end in each way.
+test "an answer that's polished, or comes from the second try, or both, is the nearest" {
+  (polished, second_try, both) = ([2722, 3001, 3218], [71, 86, 237], [736, 826, 991])
+  for seed in each(polished, second_try, both) {
+    var rng = random.new(seed)
+    truth = repair(guessed(edit rng, 6)).table
+    expect_nearest_with_scattered_locks(edit rng, truth, 0.7, 10.0, 999)
+  }
+}
+
+test "a taut ring of locks among other variables gets its forced entries, and the nearest repair" (
+  seed: u32,
+) {
+  var rng = random.new(seed)
+  length = rng.between(4, 6)
+  truth = samples.fanned(edit rng, 8)
+  mixed = samples.mix(truth, guessed(edit rng, 8), (i, j) => samples.is_side_of_ring(length, i, j))
+  weights = truth.rows.map(_ => F64(10).pow(rng.float()))
+
+  // This is too few rounds unless the entries are filled in beforehand.
+  repaired = repair(mixed.table, trusting(weights), mixed.locks, 200).table
+  expect_near(repaired, labeled(matrices.build(length, (i, j) => truth.rows[i][j])), 1e-13)
+  expect_nearest(mixed.table, mixed.locks, weights, repaired, 3e-5)
+}
+
 // How many of the first `count` tables end in :not_converged. Their locks are scattered, and come
 // from a valid table of this rank, so any other failure is a mistake.
 fn unsettled(
@@ -516,8 +547,14 @@ fn unsettled(
     guesses = guessed(edit rng, size)
     mixed = samples.mix(truth, guesses, (_, _) => rng.chance(locked_share))
     weights = List.filled_by(size, _ => if rng.chance(0.3) { trust_ratio } else { 1.0 })
-    _ = repair(mixed.table, trusting(weights), mixed.locks) catch :not_converged(_) {
+    repaired = repair(mixed.table, trusting(weights), mixed.locks) catch :not_converged(_) {
       failures += 1
+      continue
+    }
+
+    // The independent method takes seconds on twenty variables, and can't follow extreme trust.
+    if trust_ratio <= 1e3 and (size <= 10 or seed < 2) {
+      expect_nearest(mixed.table, mixed.locks, weights, repaired.table, 1e-4, truth)
     }
   }
 

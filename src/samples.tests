@@ -30,6 +30,19 @@ pub fn measured(edit rng: random.Rng, size: Size, observations: Size) -> Table {
   labeled(matrices.build(size, (i, j) => math.dot(series[i], series[j])))
 }
 
+// A valid table of variables that fan out in a plane, over less than half a turn. The angles
+// between neighbors add up to the one between the ends, so a ring of its entries has no room to
+// spare.
+pub fn fanned(edit rng: random.Rng, size: Size) -> Table {
+  angles = List.filled_by(size, i => (F64(i) + rng.float() / 2.0) * 3.0 / F64(size))
+  labeled(matrices.build(size, (i, j) => (angles[i] - angles[j]).cos()))
+}
+
+// Whether an entry below the diagonal is a side of the ring of the first `length` variables.
+pub fn is_side_of_ring(length: Int, i: Int, j: Int) -> Bool {
+  i < length and (i - j == 1 or i - j == length - 1)
+}
+
 pub data Mixed { table: Table, locks: List<Pair>, free: List<(Int, Int)> }
 
 // Takes the locked entries from `truth` and the rest from `guesses`. `is_locked` is given a row and
