@@ -59,6 +59,14 @@ pub fn repair(
       and explain.are_largest_first(result.changes)
   }
 
+  claim if fails :impossible_locks(named) {
+    every pair in named {
+      any lock in locks {
+        lock == pair or (lock.first == pair.second and lock.second == pair.first)
+      }
+    }
+  }
+
   spec is_trust_usable = every label, weight in trust {
     original.labels.has(label) and weight.is_finite() and weight > 0.0
   }

@@ -259,8 +259,10 @@ test "impossible locks are named, and an innocent one isn't" {
 }
 
 test "a lock beyond 1 is impossible" {
-  expect failure_text(triangle(1.01, 0.2, 0.3), locking_pairs([(0, 1)]))
-    == "no valid table can keep these locks: v0 and v1"
+  expect failure_text(
+    triangle(each(1.01, 1.0 + 1e-11, -1e200, F64.max_value()), 0.2, 0.3),
+    locking_pairs([(0, 1)]),
+  ) == "no valid table can keep these locks: v0 and v1"
 }
 
 // Four variables, with a correlation for each side of a square.
@@ -594,7 +596,7 @@ test "any numbers at all end in a valid table or a failure" (
     original,
     trusting(weights.map(weight => weight.abs())),
     locking_pairs(cells),
-    200,
+    each(200, 1000),
   ) catch _ {
     return
   }

@@ -16,10 +16,16 @@ pub data Witness {
 // Returns locks that no valid table can keep, if the witness shows that there are some. It does if
 // the weighted sum is negative even when each free entry is 1 or -1, whichever helps most.
 pub fn impossible_locks(original: Table, locked: Locks, witness: Witness) -> List<Pair>? {
+  claim if result is some(named) { locked.include(original.labels, named) }
+
   var best_sum = witness.error, suspects = List<(F64, Int, Int)>()
   for i, row in witness.weights {
+    invariant every (_, a, b) in suspects { a != b and locked.requires(a, b) }
+
     best_sum += row[i]
     for j in i + 1..row.size {
+      invariant every (_, a, b) in suspects { a != b and locked.requires(a, b) }
+
       if_free = 2.0 * row[j].abs()
       if_locked = 2.0 * row[j] * original.rows[i][j]
       best_sum += if locked.requires(i, j) { if_locked } else { if_free }
@@ -33,6 +39,8 @@ pub fn impossible_locks(original: Table, locked: Locks, witness: Witness) -> Lis
   suspects.sort_by(suspect => suspect.0)
   var at_fault = List<(Int, Int)>()
   for (gain, i, j) in suspects {
+    invariant every (a, b) in at_fault { a != b and locked.requires(a, b) }
+
     if best_sum + gain < 0.0 and not witness.assumed.has((i, j)) {
       best_sum += gain
     } else {
@@ -40,5 +48,6 @@ pub fn impossible_locks(original: Table, locked: Locks, witness: Witness) -> Lis
     }
   }
 
+  prove every i, label in original.labels { original.labels.find(label) == i }
   at_fault.sorted().map(((i, j)) => Pair(original.labels[i], original.labels[j]))
 }

@@ -1,7 +1,7 @@
 // The entries that have to keep their values, by position.
 
 import ./matrices { Matrix }
-import ./tables { Table }
+import ./tables { Pair, Table }
 
 // A row and a column.
 pub type Cell = (Int, Int)
@@ -47,5 +47,15 @@ pub spec fn Locks.are_kept(self, original: Table, repaired: Table) -> Bool {
     every j in 0..original.rows.size {
       if @requires(i, j) { identical(repaired.rows[i][j], original.rows[i][j]) }
     }
+  }
+}
+
+// Whether each of these is a locked pair of two different variables.
+pub spec fn Locks.include(self, labels: [Text], pairs: [Pair]) -> Bool {
+  every pair in pairs {
+    labels.find(pair.first) is some(i)
+      and labels.find(pair.second) is some(j)
+      and i != j
+      and @requires(i, j)
   }
 }

@@ -39,6 +39,7 @@ pub fn nearest(
   max_rounds: Size,
 ) -> (Table, Int) fails RepairError {
   claim if succeeds { result.0.is_valid() and locked.are_kept(original, result.0) }
+  claim if fails :impossible_locks(named) { locked.include(original.labels, named) }
 
   size = original.rows.size
   var correction = List.filled(locked.required_cells(size).size, 0.0), round = rounds_used

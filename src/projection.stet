@@ -58,6 +58,8 @@ pub data Projected {
 
 pub fn Problem.new(original: Table, trust: [F64], locked: Locks, pinning: groups.Pinning) -> Problem
     fails RepairError {
+  claim if fails :impossible_locks(named) { locked.include(original.labels, named) }
+
   size = original.rows.size
   locked_groups = groups.locked_groups(locked, size)
   findings = groups.examine(original, locked, locked_groups, pinning)

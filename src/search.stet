@@ -26,6 +26,7 @@ type Closest { projected: Projected, round: Int }
 pub fn nearest(original: Table, trust: [F64], locked: Locks, max_rounds: Size) -> (Table, Int)
     fails RepairError {
   claim if succeeds { result.0.is_valid() and locked.are_kept(original, result.0) }
+  claim if fails :impossible_locks(named) { locked.include(original.labels, named) }
 
   if forced.with_forced_entries(original, locked) is some((filled, more_locks)) {
     // A failure here could blame locks that the caller never set, so the search below names them.
@@ -38,6 +39,7 @@ pub fn nearest(original: Table, trust: [F64], locked: Locks, max_rounds: Size) -
 fn solve(original: Table, trust: [F64], locked: Locks, max_rounds: Size) -> (Table, Int)
     fails RepairError {
   claim if succeeds { result.0.is_valid() and locked.are_kept(original, result.0) }
+  claim if fails :impossible_locks(named) { locked.include(original.labels, named) }
 
   problem = Problem(original, trust, locked, :nearly_flat)
   var used = 0
@@ -78,6 +80,7 @@ fn alternate(
   max_rounds: Size,
 ) -> (Table, Int) fails RepairError {
   claim if succeeds { result.0.is_valid() and locked.are_kept(original, result.0) }
+  claim if fails :impossible_locks(named) { locked.include(original.labels, named) }
 
   var correction = problem.no_correction(), steps = Accelerator(), round = rounds_used
   var closest: Closest? = none
@@ -120,6 +123,7 @@ fn polish(
   max_rounds: Size,
 ) -> (Table, Int) fails RepairError {
   claim if succeeds { result.0.is_valid() and locked.are_kept(original, result.0) }
+  claim if fails :impossible_locks(named) { locked.include(original.labels, named) }
 
   var rows = locked.restore(original, start.matrix).rows
   for round in rounds_used + 1..=max_rounds {
