@@ -52,6 +52,7 @@ const input_rounding = 1e-6
 // Makes a table from a row for each label. Where the two halves differ only by rounding, the lower
 // one is kept. An entry outside -1 to 1 is accepted, as one more thing to repair.
 pub fn Table.new(labels: [Text], rows: [List<F64>]) -> Table fails TableError {
+  claim succeeds == (are_distinct(labels) and is_square(rows, labels.size) and is_tidy(rows))
   claim if succeeds { result.labels == labels }
   claim if succeeds {
     every i in 0..rows.size {
@@ -64,6 +65,19 @@ pub fn Table.new(labels: [Text], rows: [List<F64>]) -> Table fails TableError {
   check_labels(labels)
   check_entries(labels, rows)
   from_lower_half(labels, rows)
+}
+
+spec fn is_square(rows: [List<F64>], size: Int) -> Bool {
+  rows.size == size and every row in rows { row.size == size }
+}
+
+// Whether square rows are finite, and are symmetric with a diagonal of ones but for rounding.
+spec fn is_tidy(rows: [List<F64>]) -> Bool {
+  every i, row in rows {
+    not ((row[i] - 1.0).abs() > 1e-6) and every j, entry in row {
+      entry.is_finite() and not (j < i and (entry - rows[j][i]).abs() > 1e-6)
+    }
+  }
 }
 
 fn check_labels(labels: [Text]) fails TableError {
