@@ -56,6 +56,7 @@ pub fn repair(
     explain.were_all_made(result.changes, original, result.table)
       and explain.leave_none_out(result.changes, original, result.table)
       and explain.repeat_no_pair(result.changes)
+      and explain.follow_the_order(result.changes, original.labels)
       and explain.are_largest_first(result.changes)
   }
 

@@ -51,7 +51,7 @@ pub fn list_changes(original: Table, repaired: Table) -> List<Change> {
   proved require repaired.labels == original.labels
   claim were_all_made(result, original, repaired)
   claim leave_none_out(result, original, repaired)
-  claim repeat_no_pair(result)
+  claim repeat_no_pair(result) and follow_the_order(result, original.labels)
   claim are_largest_first(result)
 
   var changes = List<Change>()
@@ -104,6 +104,15 @@ pub spec fn leave_none_out(changes: [Change], original: Table, repaired: Table) 
 pub spec fn repeat_no_pair(changes: [Change]) -> Bool {
   every k, change in changes {
     every other in 0..changes.size { other == k or changes[other].pair != change.pair }
+  }
+}
+
+// Without this, a pair could be listed once in each order.
+pub spec fn follow_the_order(changes: [Change], labels: [Text]) -> Bool {
+  every change in changes {
+    labels.find(change.pair.first) is some(i)
+      and labels.find(change.pair.second) is some(j)
+      and i < j
   }
 }
 
