@@ -5,6 +5,10 @@
   variables can have one. So the factoring check allows for rounding, where plain Cholesky wouldn't.
 - What does trust measure? We take it as a weight: a change to the correlation of two variables
   costs its square, times the trust in each of them.
+- How near is nearest? We call a table noticeably nearer if it saves over 0.1% of the distance (the
+  root of the cost), and of the distance of a change of 1 to the most trusted pair. A table that's
+  valid only through the allowance for rounding doesn't count, since with locks that leave no room,
+  that allowance alone can be worth as much.
 
 ## Rules that must always hold
 1. The table that I get back is exactly symmetric, with ones on its diagonal, and has my labels.
@@ -29,3 +33,5 @@
 - If variables whose pairs are all locked have a combination with a variance of at most 1e-7, it may
   be treated as uncorrelated with the rest. That can leave entries slightly off the nearest table's,
   typically by under 1e-3.
+- If a valid table is found but can't be shown to be near enough, the repair ends in
+  `:not_converged`, and that table isn't returned.

@@ -58,21 +58,49 @@ steel and labor: 0.200 -> 0.096
 |-|-|
 | `:unknown_label`, `:invalid_trust` | The trust or the locks have a mistake. |
 | `:impossible_locks(pairs)` | No valid table can keep those locks. |
-| `:not_converged(rounds)` | It found neither a repair nor a contradiction within `max_rounds`, which is 10,000 by default, or its numbers overflowed. This is rare. It takes locks that leave almost no room, locks with trust ratios of about a million or more, or huge entries. |
+| `:not_converged(rounds)` | It found neither a contradiction nor a repair that passed its checks. Either it used up `max_rounds`, which is 10,000 by default, or rounding or overflow stopped it. A repair may still exist. |
 
 A repair typically takes 10 to 100 rounds, each cubic in n. In bench/main.stet, 100 variables took 0.02 s, 500 took 2 s and 1,000 took 14 s. Locking a quarter of the variables under uneven trust took up to ten times as long.
 
+## When it doesn't settle
+If the search is still going after 500 rounds, or more where there are many locks, it tries Newton's method, which is slower but surer. That's skipped if `max_rounds` is under twice that wait, or if the table is too large: about 500 locks among 70 variables, or 340 variables with none. A hard table of 100 variables can take most of a minute.
+
+The known causes of `:not_converged` are locks that leave almost no room, extreme trust with or without locks, huge entries and a low `max_rounds`. This is how often it came on random tables that all had a repair. Their locks were scattered and taken from a valid table, and their other entries were drawn from -1 to 1.
+
+| Variables | Pairs locked | Rank that the locks came from | Trust ratio | Didn't settle |
+|-|-|-|-|-|
+| 6 | none | | 1e12 | 0 of 5,000 * |
+| 6 | none | | 1e15 | 33% |
+| 6 | 30% | full | 1e6 | 0 of 5,000 * |
+| 6 | 30% | full | 1e12 | 2% * |
+| 10 | 40% | 3 | 1 | 0.1% * |
+| 20 | 30% | 3 | 1 | 8% * |
+| 40 | 30% | 3 | 1 | 0 of 100 |
+| 40 | 15% | 3 | 1 | 28% |
+| 70 | 10% | 3 | 1 | 8 of 10 |
+
+Tests hold down the rates that are marked *, on samples of 30 or 100.
+
 ## How far you can rely on it
-**Proved:**
+**Proved,** for calls that don't panic:
+- `Table` accepts exactly the rows that are described above, allowing 1e-6 for rounding, and keeps their lower half.
 - Every table is exactly symmetric, with ones on its diagonal, and a repaired one has the original's labels.
 - For each locked pair, `get` gives the very same number before and after a repair.
 - A table that passes the factoring check comes back unchanged, with no changes or conflict listed, provided that the trust and locks have no mistake. If they have one, the call fails.
-- The repair of any other table comes with a conflict.
+- The changes list each pair that moved, once, with its true values before and after, and no other pair. The largest is first, and `largest_changes` gives the start of that list.
+- The repair of an invalid table comes with the conflict that `find_conflict` gives. Its terms name your variables, with the heaviest first and positive, and none below 1e-9. That it's a real conflict is only tested.
+- Any lock that's named as impossible is one that you set. That it's at fault is only tested.
 
-**Checked on every call:** the table that's returned has passed the factoring check. It's proved that no path skips that check. That the check itself is right is only tested, against exact determinants and known eigenvalues.
+**Checked on every call:**
+- The table that's returned has passed the factoring check. It's proved that no path skips that check. That the check itself is right is only tested, against exact arithmetic for up to 9 variables, and known eigenvalues for up to 60.
+- A repair's distance from your table, which is the root of the sum that it minimizes, is within 0.03% of a lower bound for all tables that keep your locks and have no negative eigenvalue. For a small repair, that's 0.03% of the distance of a change of 1 to the most trusted pair. So this says little about pairs with far less trust than that one. Around nearly singular locks the bound is partly an estimate. This check, and that no path skips it, are only tested.
 
 **Only tested:**
-- That a repair is found, and is the nearest. It's compared with a published example, and with an independent interior-point method to within 1e-4 in each entry, or 3e-3 around a singular locked block.
-- That the listed changes and the conflict's negative variance are true.
-- That locks are called impossible only when they are.
+- That a repair is found, at the rates above.
+- That it's the nearest. It's compared with:
+  - a published example, and answers that are known by construction, to 1e-5 in each entry. Those have up to 100 variables with locks, and trust ratios of up to 1e9 without.
+  - an independent interior-point method, for up to 6 variables to 1e-4 in each entry, or 3e-3 around a singular locked block.
+  - that method's distance, to 0.1% or better and for up to 20 variables, where the locks leave little or no room. That covers singular blocks that overlap, tight rings, a locked repaired table and scattered locks. Single entries there have been seen to differ by up to 0.01.
+- That the conflict has the negative variance that it says, that no combination has a lower one, and that the squares of its weights add up to 1.
+- That the locks that are named as impossible can't hold together, even without the others. The independent method judges that, for up to 9 variables.
 - That no input causes a panic.

@@ -21,7 +21,8 @@ const eigenvalue_margin = 1e-8
 const entry_rounding = 2e-14
 
 // Another table is noticeably nearer if it saves this share of the distance, or of the distance
-// that a change of 1 to the most trusted pair would make, if that's more.
+// that a change of 1 to the most trusted pair would make, if that's more. It's stricter than
+// NOTES.md, since the cost of pins is only estimated.
 const noticeable_share = 3e-4
 
 pub type Problem {

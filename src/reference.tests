@@ -18,7 +18,7 @@ pub fn nearest(original: Rows, trust: [F64], free: [(Int, Int)], start: Rows) ->
   rows
 }
 
-// `borderline` means that the best table's lowest eigenvalue is within 1e-13 of zero.
+// `borderline` means that the best table's lowest eigenvalue is too near zero to tell.
 pub type Verdict = possible | borderline | impossible
 
 // Whether some values for the pairs in `free` make the table valid. It raises the diagonal until
