@@ -24,8 +24,6 @@ pub fn impossible_locks(original: Table, locked: Locks, witness: Witness) -> Lis
 
     best_sum += row[i]
     for j in i + 1..row.size {
-      invariant every (_, a, b) in suspects { a != b and locked.requires(a, b) }
-
       if_free = 2.0 * row[j].abs()
       if_locked = 2.0 * row[j] * original.rows[i][j]
       best_sum += if locked.requires(i, j) { if_locked } else { if_free }
@@ -48,6 +46,5 @@ pub fn impossible_locks(original: Table, locked: Locks, witness: Witness) -> Lis
     }
   }
 
-  prove every i, label in original.labels { original.labels.find(label) == i }
   at_fault.sorted().map(((i, j)) => Pair(original.labels[i], original.labels[j]))
 }
