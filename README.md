@@ -63,7 +63,7 @@ steel and labor: 0.200 -> 0.096
 A repair typically takes 10 to 100 rounds, each cubic in n. In bench/main.stet, 100 variables took 0.02 s, 500 took 2 s and 1,000 took 14 s. Locking a quarter of the variables under uneven trust took up to ten times as long.
 
 ## When it doesn't settle
-If the search is still going after 500 rounds, or more where there are many locks, it tries Newton's method, which is slower but surer. That's skipped if `max_rounds` is under twice that wait, or if the table is too large: about 500 locks among 70 variables, or 340 variables with none. A hard table of 100 variables can take most of a minute.
+If the search is still going after 500 rounds, or more where there are many locks, it tries Newton's method, which is slower but surer. That's skipped if `max_rounds` is under twice that wait, or if the table is too large: about 500 locks among 70 variables, or 340 variables with none. Hard tables of 100 variables took 25 to 95 s, and some still failed.
 
 The known causes of `:not_converged` are locks that leave almost no room, extreme trust with or without locks, huge entries and a low `max_rounds`. This is how often it came on random tables that all had a repair. Their locks were scattered and taken from a valid table, and their other entries were drawn from -1 to 1.
 
