@@ -380,6 +380,18 @@ test "a chain of locks at 1 forces the rest" {
     == "no valid table can keep these locks: v0 and v1; v0 and v3; v1 and v2; v2 and v3"
 }
 
+test "a correlation that the locks force to 1 doesn't come back above 1" {
+  original = labeled([
+    [1.0, -0.5, -0.5, 0.5],
+    [-0.5, 1.0, 0.5, 0.5],
+    [-0.5, 0.5, 1.0, 0.5],
+    [0.5, 0.5, 0.5, 1.0],
+  ])
+
+  repaired = repair(original, locks: locking_pairs([(0, 1), (0, 2), (0, 3), (1, 3), (2, 3)]))
+  expect 1.0 - 1e-12 <= entry(repaired.table, "v1", "v2") <= 1.0
+}
+
 // The locked entries come from a valid table, so a repair exists.
 fn expect_repairs_around(truth: Table, seed: u32, is_locked: fn(Int, Int) -> Bool) {
   var rng = random.stream(seed, 1)
