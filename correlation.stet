@@ -49,6 +49,9 @@ pub fn repair(
     }
   }
 
+  // The factoring check alone would let rounding take a correlation just beyond 1.
+  claim if succeeds { tables.adds_none_beyond_one(original, result.table) }
+
   claim if succeeds { (result.conflict is none) == original.is_valid() }
   claim if succeeds { identical(result.conflict, find_conflict(original)) }
 

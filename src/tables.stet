@@ -121,5 +121,14 @@ pub fn Table.get(self, first: Str, second: Str) -> F64? {
   @rows[try @labels.find(first)][try @labels.find(second)]
 }
 
+// Whether each entry of the repaired table that's beyond 1 or -1 is the original's own.
+pub spec fn adds_none_beyond_one(original: Table, repaired: Table) -> Bool {
+  repaired.labels == original.labels and every i in 0..original.rows.size {
+    every j in 0..original.rows.size {
+      if repaired.rows[i][j].abs() > 1.0 { identical(repaired.rows[i][j], original.rows[i][j]) }
+    }
+  }
+}
+
 // Whether these correlations can all be true together, as judged by the factoring check.
 pub fn Table.is_valid(self) -> Bool { matrices.can_factor(@rows) }
