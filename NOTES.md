@@ -23,7 +23,8 @@
 ## Other rules
 - If a table's halves, or its diagonal and 1, differ by at most 1e-6, that's taken as rounding: the
   lower half is kept and the diagonal is set to 1. "Unchanged" and "untouched" refer to that table.
-- An entry outside -1 to 1 is accepted and repaired. Locking one is impossible.
+- An entry outside -1 to 1 is accepted and repaired. Locking one is impossible. But one that's
+  outside by no more than rounding stays as it is if it's locked, or if its table is valid.
 - A table with no variables, or with one, is valid.
 - A lock may name its pair in either order, be repeated, or be on the diagonal.
 - A change names its pair in the table's order, and every entry that moved at all is listed.

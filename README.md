@@ -85,6 +85,7 @@ Tests hold down the rates that are marked *, on samples of 30 or 100.
 **Proved,** for calls that don't panic:
 - `Table` accepts exactly the rows that are described above, allowing 1e-6 for rounding, and keeps their lower half.
 - Every table is exactly symmetric, with ones on its diagonal, and a repaired one has the original's labels.
+- A repair never changes an entry to a number beyond 1 or -1.
 - For each locked pair, `get` gives the very same number before and after a repair.
 - A table that passes the factoring check comes back unchanged, with no changes or conflict listed, provided that the trust and locks have no mistake. If they have one, the call fails.
 - The changes list each pair that moved, once, with its true values before and after, and no other pair. The largest is first, and `largest_changes` gives the start of that list.

@@ -20,6 +20,8 @@ pub fn with_forced_entries(original: Table, locked: Locks) -> (Table, Locks)? {
     locked.are_kept(original, filled) and every cell in locked.cells { more_locks.cells.has(cell) }
   }
 
+  claim if result is some((filled, _)) { tables.adds_none_beyond_one(original, filled) }
+
   size = original.rows.size
 
   // The widest that the angle can be from each variable to another, and to that one's negative.
@@ -42,7 +44,7 @@ pub fn with_forced_entries(original: Table, locked: Locks) -> (Table, Locks)? {
     for j in 0..i {
       room = to_same[i][j] + to_opposite[i][j] - pi
       if locked.requires(i, j) or room.abs() > angle_rounding { continue }
-      rows[i][j] = to_same[i][j].cos()
+      rows[i][j] = to_same[i][j].cos().clamp(-1.0, 1.0)
       cells.push((i, j))
     }
   }

@@ -29,17 +29,25 @@ pub fn Locks.required_cells(self, size: Size) -> List<Cell> {
   cells
 }
 
-// Makes a table from a proposed matrix, with the original's required entries put back.
+// Makes a table from a proposed matrix, with the original's required entries put back. Rounding
+// may have taken another entry just beyond 1 or -1, so that's brought back too.
 pub fn Locks.restore(self, original: Table, proposed: Matrix) -> Table {
-  claim @are_kept(original, result)
+  claim @are_kept(original, result) and tables.adds_none_beyond_one(original, result)
 
   restored = matrices.build(original.rows.size, (i, j) => if @requires(i, j) {
     original.rows[i][j]
   } else {
-    proposed[i][j]
+    proposed[i][j].clamp(-1.0, 1.0)
   })
 
   tables.from_lower_half(original.labels, restored)
+}
+
+// What has to be true of any table that a search returns.
+pub spec fn Locks.allow_repair(self, original: Table, repaired: Table) -> Bool {
+  repaired.is_valid()
+    and @are_kept(original, repaired)
+    and tables.adds_none_beyond_one(original, repaired)
 }
 
 pub spec fn Locks.are_kept(self, original: Table, repaired: Table) -> Bool {

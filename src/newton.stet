@@ -38,7 +38,7 @@ pub fn nearest(
   rounds_used: Int,
   max_rounds: Size,
 ) -> (Table, Int) fails RepairError {
-  claim if succeeds { result.0.is_valid() and locked.are_kept(original, result.0) }
+  claim if succeeds { locked.allow_repair(original, result.0) }
   claim if fails :impossible_locks(named) { locked.include(original.labels, named) }
 
   size = original.rows.size

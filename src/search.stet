@@ -25,7 +25,7 @@ type Closest { projected: Projected, round: Int }
 // Returns the nearest valid table, and the number of rounds that it took.
 pub fn nearest(original: Table, trust: [F64], locked: Locks, max_rounds: Size) -> (Table, Int)
     fails RepairError {
-  claim if succeeds { result.0.is_valid() and locked.are_kept(original, result.0) }
+  claim if succeeds { locked.allow_repair(original, result.0) }
   claim if fails :impossible_locks(named) { locked.include(original.labels, named) }
 
   if forced.with_forced_entries(original, locked) is some((filled, more_locks)) {
@@ -38,7 +38,7 @@ pub fn nearest(original: Table, trust: [F64], locked: Locks, max_rounds: Size) -
 
 fn solve(original: Table, trust: [F64], locked: Locks, max_rounds: Size) -> (Table, Int)
     fails RepairError {
-  claim if succeeds { result.0.is_valid() and locked.are_kept(original, result.0) }
+  claim if succeeds { locked.allow_repair(original, result.0) }
   claim if fails :impossible_locks(named) { locked.include(original.labels, named) }
 
   problem = Problem(original, trust, locked, :nearly_flat)
@@ -79,7 +79,7 @@ fn alternate(
   rounds_used: Int,
   max_rounds: Size,
 ) -> (Table, Int) fails RepairError {
-  claim if succeeds { result.0.is_valid() and locked.are_kept(original, result.0) }
+  claim if succeeds { locked.allow_repair(original, result.0) }
   claim if fails :impossible_locks(named) { locked.include(original.labels, named) }
 
   var correction = problem.no_correction(), steps = Accelerator(), round = rounds_used
@@ -122,7 +122,7 @@ fn polish(
   rounds_used: Int,
   max_rounds: Size,
 ) -> (Table, Int) fails RepairError {
-  claim if succeeds { result.0.is_valid() and locked.are_kept(original, result.0) }
+  claim if succeeds { locked.allow_repair(original, result.0) }
   claim if fails :impossible_locks(named) { locked.include(original.labels, named) }
 
   var rows = locked.restore(original, start.matrix).rows
