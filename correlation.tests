@@ -596,6 +596,17 @@ test "locks with room to spare settle up to a trust ratio of 1e6, and nearly alw
   expect unsettled(100, 6, 18, 0.3, 1e12) <= 3
 }
 
+// The README's promise, which lets a simulation use plain Cholesky.
+fn expect_margin(repaired: Table) { expect reference.is_above(repaired.rows, 5e-9) }
+
+test "a table with roomy locks and very uneven trust isn't left singular" {
+  var rng = random.new(1)
+  truth = samples.measured(edit rng, 15, 45)
+  guesses = guessed(edit rng, 15)
+  mixed = samples.mix(truth, guesses, (_, _) => rng.chance(0.3))
+  expect_margin(repair(mixed.table, trusting([1e6; 5]), mixed.locks).table)
+}
+
 test "any numbers at all end in a valid table or a failure" (
   entries: [F64; 3],
   weights: [F64; 2],
