@@ -607,6 +607,34 @@ test "a table with roomy locks and very uneven trust isn't left singular" {
   expect_margin(repair(mixed.table, trusting([1e6; 5]), mixed.locks).table)
 }
 
+// With 999 rounds, Newton's method isn't tried, so some of these are polished, and some fail.
+test "if the locks leave room, a repair has its margin, whichever search finds it" {
+  set_time_limit(120s)
+  max_rounds = each(999, 10_000)
+  var repairs = 0
+  for seed in 0..300 {
+    var rng = random.new(seed)
+    truth = samples.measured(edit rng, 6, 18)
+    guesses = guessed(edit rng, 6)
+    mixed = samples.mix(truth, guesses, (_, _) => rng.chance(0.3))
+    ratio = F64(10).powi(rng.between(4, 12))
+    weights = List.filled_by(6, _ => if rng.chance(0.3) { ratio } else { 1.0 })
+    repaired = repair(
+      mixed.table,
+      trusting(weights),
+      mixed.locks,
+      max_rounds,
+    ) catch :not_converged(_) {
+      continue
+    }
+
+    expect_margin(repaired.table)
+    repairs += 1
+  }
+
+  expect repairs >= 200
+}
+
 test "any numbers at all end in a valid table or a failure" (
   entries: [F64; 3],
   weights: [F64; 2],
