@@ -52,7 +52,7 @@ steel and labor: 0.200 -> 0.096
 
 **Trust** is any number above 0, and 1 by default. The repair minimizes the sum over all pairs of trust(a) × trust(b) × change², so only ratios matter. To make an entry certain, lock it, and don't use an enormous trust.
 
-**Valid** means that Cholesky factoring succeeds once n × 1e-13 is added to the diagonal, for n variables. So a singular table is valid. A repaired table normally has no eigenvalue below 5e-9, so that plain Cholesky accepts it too, but it can be singular if your locks force that or the search had trouble settling. Rounding a repaired table can make it invalid again.
+**Valid** means that Cholesky factoring succeeds once n × 1e-13 is added to the diagonal, for n variables. So a singular table is valid. A repaired table normally has no eigenvalue below 5e-9, so that plain Cholesky accepts it too, but it can be singular if your locks leave little or no room, or if it only just fits in `max_rounds`. Rounding a repaired table can make it invalid again.
 
 | `repair` fails with | When |
 |-|-|

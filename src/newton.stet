@@ -10,6 +10,7 @@ import ./blame
 import ./eigen { Eigenpair }
 import ./failures { RepairError }
 import ./locks { Locks }
+import ./margin
 import ./matrices { Matrix }
 import ./projection { Problem, Projected }
 import ./tables { Table }
@@ -67,7 +68,9 @@ pub fn nearest(
       if stage == plan.size - 1 and settled is some(matrix) {
         restored = locked.restore(original, matrix)
         if restored.is_valid() and problem.is_near_enough(projected, restored.rows) {
-          return (restored, round)
+          return margin.add(original, locked, restored, round, max_rounds, rows => {
+            problem.is_near_enough(projected, rows)
+          })
         }
       }
     }

@@ -11,6 +11,7 @@ import ./eigen
 import ./failures { RepairError }
 import ./forced
 import ./locks { Locks }
+import ./margin
 import ./newton
 import ./projection { Problem, Projected }
 import ./tables { Table }
@@ -130,8 +131,10 @@ fn polish(
     kept = eigen.compose(rows.size, eigen.decompose(rows), value => max(value, 0.0))
     restored = locked.restore(original, kept)
     if restored.is_valid() {
-      if problem.is_near_enough(start, restored.rows) { return (restored, round) }
-      fail :not_converged(round)
+      if not problem.is_near_enough(start, restored.rows) { fail :not_converged(round) }
+      return margin.add(original, locked, restored, round, max_rounds, raised => {
+        problem.is_near_enough(start, raised)
+      })
     }
 
     rows = restored.rows
