@@ -431,6 +431,16 @@ test "a locked block that's nearly singular, as along a yield curve, takes few r
   expect repair(mixed.table, locks: mixed.locks, max_rounds: 200) succeeds
 }
 
+// Newton's method isn't tried with so few rounds, just as on a table that's too large for it.
+test "a hundred variables, each locked to one other, settle under uneven trust" {
+  set_time_limit(120s)
+  var rng = random.new(9)
+  original = guessed(edit rng, 100)
+  locks = locking_pairs(List.filled_by(99, i => (i + 1, rng.below(i + 1))))
+  weights = List.filled_by(100, _ => if rng.chance(0.3) { 100.0 } else { 1.0 })
+  expect repair(original, trusting(weights), locks, 999) succeeds
+}
+
 test "every ring of round numbers is repaired or refused rightly, even if it has no room to spare" {
   set_time_limit(120s)
   values = [-1.0, -0.8, 0.0, 0.6, 0.8, 1.0]
