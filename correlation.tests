@@ -441,6 +441,20 @@ test "a hundred variables, each locked to one other, settle under uneven trust" 
   expect repair(original, trusting(weights), locks, 999) succeeds
 }
 
+test "strongly correlated groups take few rounds when they're locked, however small they are" {
+  set_time_limit(120s)
+  members = each(2, 3, 4)
+  for seed in 0..10 {
+    var rng = random.new(seed)
+    strengths = List.filled_by(24, _ => 1.0 - 0.3 * F64(0.01).pow(rng.float()))
+    inside = matrices.build(24, (i, j) => if i == j { 1.0 } else { strengths[min(i, j) / members] })
+    guesses = guessed(edit rng, 24)
+    mixed = samples.mix(labeled(inside), guesses, (i, j) => i / members == j / members)
+    weights = List.filled_by(24, _ => if rng.chance(0.3) { 100.0 } else { 1.0 })
+    expect repair(mixed.table, trusting(weights), mixed.locks, 300) succeeds
+  }
+}
+
 test "every ring of round numbers is repaired or refused rightly, even if it has no room to spare" {
   set_time_limit(120s)
   values = [-1.0, -0.8, 0.0, 0.6, 0.8, 1.0]
