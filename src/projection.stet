@@ -76,7 +76,7 @@ pub fn Problem.new(original: Table, trust: [F64], locked: Locks, pinning: groups
     original: original.rows,
     scales: scales_for(trust),
     required: locked.required_cells(size),
-    blocks: responses.choose_groups(locked_groups),
+    blocks: responses.choose_groups(original.rows, locked_groups),
     floor: matrices.build(size, (i, j) => if i == j { margin } else { 0.0 }),
     // Restoring then can't use up the margin.
     tolerance: eigenvalue_margin / 4.0,

@@ -88,11 +88,16 @@ fn Block.step_for(self, shortfall: Matrix) -> Matrix {
   matrices.in_basis(step, matrices.transposed(@axes))
 }
 
-// Chooses the groups that get a block. One that's tiny, or that repeats much of larger ones, costs
-// more than it helps.
-pub fn choose_groups(groups: [List<Int>]) -> List<List<Int>> {
+// Chooses the groups that get a block.
+pub fn choose_groups(original: Matrix, groups: [List<Int>]) -> List<List<Int>> {
+  without_repeats(groups.filter(group => group.size >= 4))
+    + tightest(original, groups.filter(group => group.size < 4))
+}
+
+// A group that repeats much of larger ones costs more than it helps.
+fn without_repeats(groups: [List<Int>]) -> List<List<Int>> {
   var chosen = List<List<Int>>(), taken = Set<Cell>()
-  for members in groups.filter(group => group.size >= 4).sorted_by(group => -group.size) {
+  for members in groups.sorted_by(group => -group.size) {
     cells = locks.cells_among(members)
     if 4 * cells.count(cell => taken.has(cell)) > cells.size { continue }
     taken.extend(cells)
@@ -100,4 +105,19 @@ pub fn choose_groups(groups: [List<Int>]) -> List<List<Int>> {
   }
 
   chosen
+}
+
+// A small group only needs a block if one of its combinations has less variance than this.
+const tight_variance = 0.3
+
+// Keeps at most one group for each variable, so that a round's time stays cubic.
+fn tightest(original: Matrix, groups: [List<Int>]) -> List<List<Int>> {
+  var tight = List<(F64, List<Int>)>()
+  for group in groups {
+    variance = eigen.decompose(matrices.submatrix(original, group))[0].value
+    if variance < tight_variance { tight.push((variance, group)) }
+  }
+
+  tight.sort_by(((variance, _)) => variance)
+  tight.first_items(original.size).map(((_, group)) => group)
 }
