@@ -620,6 +620,22 @@ test "locks with room to spare settle up to a trust ratio of 1e6, and nearly alw
   expect unsettled(100, 6, 18, 0.3, 1e12) <= 3
 }
 
+// A small table with 60% of its pairs locked from a valid one, including two near copies.
+fn locking_near_copies(seed: Int) -> samples.Mixed {
+  var rng = random.new(seed)
+  size = rng.between(4, 7)
+  observations = rng.between(2, 7)
+  truth = samples.with_near_copies(edit rng, size, observations)
+  guesses = guessed(edit rng, size)
+  samples.mix(truth, guesses, (i, _) => i == 1 or rng.chance(0.6))
+}
+
+test "a small table with locked near copies settles, though Newton's method is slow on it" {
+  mixed = locking_near_copies(39)
+  repaired = repair(mixed.table, locks: mixed.locks).table
+  expect_nearest(mixed.table, mixed.locks, repaired.rows.map(_ => 1.0), repaired)
+}
+
 // The README's promise, which lets a simulation use plain Cholesky.
 fn expect_margin(repaired: Table) { expect reference.is_above(repaired.rows, 5e-9) }
 

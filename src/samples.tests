@@ -30,6 +30,17 @@ pub fn measured(edit rng: random.Rng, size: Size, observations: Size) -> Table {
   labeled(matrices.build(size, (i, j) => math.dot(series[i], series[j])))
 }
 
+// A valid table in which v1 is all but a copy of v0, with a correlation of about 0.99999998, and v2
+// is close to both.
+pub fn with_near_copies(edit rng: random.Rng, size: Size, observations: Size) -> Table {
+  var series = List.filled_by(size, _ => List.filled_by(observations, _ => rng.normal()))
+  spread = 0.1 * F64(1e-3).pow(rng.float())
+  series[1] = series[0].map(value => value + 2e-4 * rng.normal())
+  series[2] = series[0].map(value => value + spread * rng.normal())
+  units = series.map(values => matrices.normalized(values))
+  labeled(matrices.row_products(units, units))
+}
+
 // A valid table of variables that fan out in a plane, over less than half a turn. The angles
 // between neighbors add up to the one between the ends, so a ring of its entries has no room to
 // spare.
