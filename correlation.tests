@@ -636,6 +636,17 @@ test "a small table with locked near copies settles, though Newton's method is s
   expect_nearest(mixed.table, mixed.locks, repaired.rows.map(_ => 1.0), repaired)
 }
 
+test "small tables with locked near copies nearly always settle" {
+  set_time_limit(120s)
+  var failures = 0
+  for seed in 0..400 {
+    mixed = locking_near_copies(seed)
+    _ = repair(mixed.table, locks: mixed.locks) catch :not_converged(_) { failures += 1 }
+  }
+
+  expect failures <= 2
+}
+
 // The README's promise, which lets a simulation use plain Cholesky.
 fn expect_margin(repaired: Table) { expect reference.is_above(repaired.rows, 5e-9) }
 
