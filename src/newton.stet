@@ -15,8 +15,8 @@ import ./matrices { Matrix }
 import ./projection { Problem, Projected }
 import ./tables { Table }
 
-// A stage typically takes under ten rounds. If it takes this many, rounding has stopped it.
-const most_rounds_per_stage = 100
+// A stage that's slow to settle may take this many multiplications, which is a few seconds.
+const most_work_per_stage = 2e10
 
 // With equal trust, the last stage's smoothing moves an entry by about the root of this at most.
 const last_smoothing = 1e-8
@@ -27,9 +27,20 @@ const most_coefficients = 2e7
 // The whole search takes a few times as long as this many of the usual rounds. Returns none if it
 // would take too much memory.
 pub fn cost_in_rounds(size: Size, locked: Locks) -> Int? {
-  equations = (locked.required_cells(size).size + size) / 2
+  equations = equation_count(size, locked)
   if F64(equations) * F64(size).powi(2) / 2.0 > most_coefficients { return none }
   equations * equations / size
+}
+
+fn equation_count(size: Size, locked: Locks) -> Int {
+  (locked.required_cells(size).size + size) / 2
+}
+
+// A stage typically takes under ten rounds, but around nearly singular locks it can take hundreds.
+// Only a small table can afford that.
+fn most_rounds_per_stage(size: Size, locked: Locks) -> Int {
+  work_per_round = (F64(equation_count(size, locked)) * F64(size)).powi(2)
+  (most_work_per_stage / work_per_round).to_int_clamped(100, 1000)
 }
 
 pub fn nearest(
@@ -47,7 +58,7 @@ pub fn nearest(
   plan = stages(size, trust)
   for stage, (slack, smoothing) in plan {
     problem = Problem.loosened(original, trust, locked, slack, smoothing)
-    last_round = min(max_rounds, round + most_rounds_per_stage)
+    last_round = min(max_rounds, round + most_rounds_per_stage(size, locked))
     var steps = Accelerator(memory: 0), settled: Matrix? = none
     while settled is none {
       if round >= last_round { fail :not_converged(round) }
