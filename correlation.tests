@@ -647,6 +647,29 @@ test "small tables with locked near copies nearly always settle" {
   expect failures <= 2
 }
 
+// Repairs a table along with others that are unrelated to it, and so can't affect its nearest
+// repair. Returns the table's own part of the answer.
+fn repair_beside(mixed: samples.Mixed, others: Table, trust_in_others: F64) -> Table {
+  size = mixed.table.rows.size
+  both = matrices.build(size + others.rows.size, (i, j) => if max(i, j) < size {
+    mixed.table.rows[i][j]
+  } else if min(i, j) >= size {
+    others.rows[i - size][j - size]
+  } else {
+    0.0
+  })
+
+  weights = List.filled(size, 1.0) + List.filled(others.rows.size, trust_in_others)
+  rows = repair(labeled(both), trusting(weights), mixed.locks).table.rows
+  labeled(matrices.build(size, (i, j) => rows[i][j]))
+}
+
+test "two unrelated variables with much trust don't take a repair 0.46 further from the original" {
+  mixed = locking_near_copies(390)
+  repaired = repair_beside(mixed, labeled(matrices.identity(2)), 1e4)
+  expect_nearest(mixed.table, mixed.locks, repaired.rows.map(_ => 1.0), repaired)
+}
+
 // The README's promise, which lets a simulation use plain Cholesky.
 fn expect_margin(repaired: Table) { expect reference.is_above(repaired.rows, 5e-9) }
 
