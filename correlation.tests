@@ -670,6 +670,23 @@ test "two unrelated variables with much trust don't take a repair 0.46 further f
   expect_nearest(mixed.table, mixed.locks, repaired.rows.map(_ => 1.0), repaired)
 }
 
+test "a repair is still the nearest beside unrelated variables, however much they're trusted" {
+  set_time_limit(120s)
+  others = each(triangle(0.0, 0.0, 0.0), triangle(0.9, 0.9, -0.9))
+  var failures = 0
+  for seed in 0..200 {
+    mixed = locking_near_copies(seed)
+    repaired = repair_beside(mixed, others, F64(100).powi(1 + seed % 4)) catch :not_converged(_) {
+      failures += 1
+      continue
+    }
+
+    expect_nearest(mixed.table, mixed.locks, repaired.rows.map(_ => 1.0), repaired)
+  }
+
+  expect failures <= 2
+}
+
 // The README's promise, which lets a simulation use plain Cholesky.
 fn expect_margin(repaired: Table) { expect reference.is_above(repaired.rows, 5e-9) }
 
