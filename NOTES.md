@@ -34,5 +34,7 @@
 - If variables whose pairs are all locked have a combination with a variance of at most 1e-7, it may
   be treated as uncorrelated with the rest. That can leave entries slightly off the nearest table's,
   typically by under 1e-3.
+- Around nearly singular locks, a repair with uneven trust may be checked by one with equal trust.
+  That can take up to `max_rounds` more rounds, which `rounds` doesn't count.
 - If a valid table is found but can't be shown to be near enough, the repair ends in
   `:not_converged`, and that table isn't returned.

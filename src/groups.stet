@@ -17,6 +17,10 @@ import ./tables { Table }
 // one.
 pub const most_pinned_variance = 1e-7
 
+// A combination with no more variance than this is thin. Through other locks, a pin on it or the
+// eigenvalues' margin can drag a free entry a long way.
+const most_thin_variance = 1e-5
+
 pub data Pinned {
   // An orthonormal basis of the directions that aren't pinned.
   open: Matrix,
@@ -36,6 +40,9 @@ pub data Findings {
   pinned: Pinned?,
   // The lowest variance of a combination that's nearly flat, but couldn't be pinned.
   least_unpinned: F64?,
+  // Whether a group that's also locked to other variables has a combination that's thin, but has
+  // more variance than rounding would explain.
+  has_thin: Bool,
 }
 
 // Fails if a group is itself invalid.
@@ -44,9 +51,12 @@ pub fn examine(original: Table, locked: Locks, groups: [List<Int>], pinning: Pin
   claim if fails :impossible_locks(named) { locked.include(original.labels, named) }
 
   size = original.rows.size
-  var found = List<List<Eigenpair>>(), limit = most_pinned_variance
+  var found = List<List<Eigenpair>>(), limit = most_pinned_variance, has_thin = false
   for group in groups {
-    combinations = flat_combinations(original, group)
+    thin = thin_combinations(original, group)
+    is_thin = thin.any(pair => pair.value > matrices.rounding_allowance(size))
+    has_thin = has_thin or (is_thin and is_locked_to_others(locked, size, group))
+    combinations = thin.filter(pair => pair.value <= most_pinned_variance)
     if combinations.first() is some(lowest) {
       check_variance(original, locked, lowest)
       if pinning is :exactly_flat or has_leverage(locked, size, group, combinations) {
@@ -68,7 +78,13 @@ pub fn examine(original: Table, locked: Locks, groups: [List<Int>], pinning: Pin
   Findings {
     pinned: if flat.is_empty() { none } else { merge(size, flat, causes) },
     least_unpinned: unpinned.min(),
+    has_thin,
   }
+}
+
+fn is_locked_to_others(locked: Locks, size: Size, group: [Int]) -> Bool {
+  others = List.filled_by(size, k => k).filter(k => not group.has(k))
+  others.any(other => group.any(member => locked.requires(member, other)))
 }
 
 // Pinning a combination that has a trace of variance takes away a trace of freedom, which is
@@ -160,9 +176,9 @@ pub fn locked_groups(locked: Locks, size: Size) -> List<List<Int>> {
 
 // The group's combinations with next to no variance, or less, as weights on all the variables. The
 // lowest is first.
-fn flat_combinations(original: Table, group: [Int]) -> List<Eigenpair> {
+fn thin_combinations(original: Table, group: [Int]) -> List<Eigenpair> {
   block = matrices.submatrix(original.rows, group)
-  eigen.decompose(block).filter(pair => pair.value <= most_pinned_variance).map(pair => {
+  eigen.decompose(block).filter(pair => pair.value <= most_thin_variance).map(pair => {
     var vector = List.filled(original.rows.size, 0.0)
     for a, member in group { vector[member] = pair.vector[a] }
     Eigenpair { value: pair.value, vector }

@@ -13,6 +13,10 @@ import ./tables { Table }
 // If it takes longer than this, the locks probably leave no room for a margin.
 const most_rounds = 200
 
+// Around thin locks a margin can drag an entry further than this, and then it isn't worth having.
+// The nearness check may overlook that, if the entry has little trust.
+const most_change = 1e-4
+
 // Returns the table with a margin if it finds one that's still near enough, and otherwise the table
 // as it was. It also returns the rounds that have now been used.
 pub fn add(
@@ -37,7 +41,8 @@ pub fn add(
     projected = problem.project(correction) else break
     if projected.error <= problem.tolerance {
       raised = locked.restore(original, projected.matrix)
-      if raised.is_valid() and is_near_enough(raised.rows) { return (raised, round) }
+      is_slight = matrices.largest_difference(raised.rows, repaired.rows) <= most_change
+      if is_slight and raised.is_valid() and is_near_enough(raised.rows) { return (raised, round) }
       break
     }
 

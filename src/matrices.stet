@@ -57,6 +57,15 @@ pub fn submatrix(matrix: Matrix, members: [Int]) -> Matrix {
 // The root of the summed squares of the entries.
 pub fn magnitude(matrix: Matrix) -> F64 { length(matrix.map(row => length(row))) }
 
+pub fn largest_difference(a: Matrix, b: Matrix) -> F64 {
+  var largest = 0.0
+  for i, row in a {
+    for j, entry in row { largest = max(largest, (entry - b[i][j]).abs()) }
+  }
+
+  largest
+}
+
 // The sum of the products of two matrices' entries.
 pub fn inner_product(a: Matrix, b: Matrix) -> F64 {
   math.sum_of_pairs(a, b, (row, other) => math.dot(row, other))

@@ -40,6 +40,8 @@ pub type Problem {
   pinning_locks: Set<Cell> = Set(),
   leeway: F64 = 0.0,
   pub readonly has_inexact_pins: Bool = false,
+  pub readonly has_thin_locks: Bool = false,
+  pub readonly pinning: groups.Pinning = :exactly_flat,
   pub readonly smoothing: F64 = 0.0,
 }
 
@@ -80,6 +82,8 @@ pub fn Problem.new(original: Table, trust: [F64], locked: Locks, pinning: groups
     floor: matrices.build(size, (i, j) => if i == j { margin } else { 0.0 }),
     // Restoring then can't use up the margin.
     tolerance: eigenvalue_margin / 4.0,
+    has_thin_locks: findings.has_thin,
+    pinning,
   }
 
   if findings.pinned is some(pinned) { problem.pin(pinned, margin) }

@@ -50,7 +50,7 @@ fn solve(original: Table, trust: [F64], locked: Locks, max_rounds: Size) -> (Tab
   if newton.cost_in_rounds(original.rows.size, locked) is some(cost)
       and max(cost, patience) <= max_rounds / 2 {
     {
-      return alternate(problem, original, locked, 0, max(cost, patience))
+      return attempt(problem, original, trust, locked, 0, max(cost, patience))
     } catch :not_converged(rounds) {
       used = rounds
     }
@@ -63,14 +63,39 @@ fn solve(original: Table, trust: [F64], locked: Locks, max_rounds: Size) -> (Tab
   }
 
   if not problem.has_inexact_pins {
-    return alternate(problem, original, locked, used, max_rounds)
+    return attempt(problem, original, trust, locked, used, max_rounds)
   }
 
   // Whether the locks can hold may hang on the trace of freedom that pinning took away, so half of
   // the rounds are kept for a second try.
-  alternate(problem, original, locked, used, max_rounds / 2) catch :not_converged(rounds) {
-    alternate(Problem(original, trust, locked, :exactly_flat), original, locked, rounds, max_rounds)
+  attempt(problem, original, trust, locked, used, max_rounds / 2) catch :not_converged(rounds) {
+    unpinned = Problem(original, trust, locked, :exactly_flat)
+    attempt(unpinned, original, trust, locked, rounds, max_rounds)
   }
+}
+
+// Around thin locks, the margin or a pin can drag a free entry far from the nearest table's. The
+// nearness check overlooks that if other variables are trusted far more. So the same margin and
+// pins also have to pass it under equal trust, where every entry counts alike.
+fn attempt(
+  problem: Problem,
+  original: Table,
+  trust: [F64],
+  locked: Locks,
+  rounds_used: Int,
+  max_rounds: Size,
+) -> (Table, Int) fails RepairError {
+  claim if succeeds { locked.allow_repair(original, result.0) }
+  claim if fails :impossible_locks(named) { locked.include(original.labels, named) }
+
+  found = alternate(problem, original, locked, rounds_used, max_rounds)
+  if problem.has_thin_locks and trust.min() != trust.max() {
+    // The check has rounds of its own, so that a search that needed most of them can still pass.
+    even = Problem(original, trust.map(_ => 1.0), locked, problem.pinning)
+    _ = alternate(even, original, locked, rounds_used, max_rounds)
+  }
+
+  found
 }
 
 fn alternate(
