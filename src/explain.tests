@@ -30,6 +30,30 @@ test "a conflict reads as a formula, and a tiny variance doesn't read as zero" {
     == "0.707 * v0 - 0.566 * v2 - 0.424 * v1 has variance -0.000002"
 }
 
+// Reads the formula back, as someone who checked it by hand would.
+fn expect_true_formula(original: Table) {
+  text = conflict_text(original) else return
+  words = text.replace("- ", "-").replace("+ ", "").words().map(word => copy word)
+  terms = words[..words.size - 3].chunks(3).map(term => Term {
+    label: term[2],
+    weight: term[0].to_float() else panic("a term starts with its weight"),
+  })
+
+  expect variance_of(terms, original) < 0.0
+}
+
+fn variance_of(terms: [Term], original: Table) -> F64 {
+  math.sum_of(terms, a => math.sum_of(terms, b => {
+    a.weight * b.weight * (original.get(a.label, b.label) else panic("the labels are the table's"))
+  }))
+}
+
+test "the formula that's printed for a barely invalid table has a negative variance" {
+  original = triangle(0.6, 0.8, -1e-8)
+  expect not original.is_valid()
+  expect_true_formula(original)
+}
+
 fn expect_true_conflict(original: Table) {
   conflict = find_conflict(original) else {
     expect reference.is_above(original.rows, -1.1e-13 * F64(original.rows.size))
@@ -42,10 +66,7 @@ fn expect_true_conflict(original: Table) {
   expect terms.all(term => term.weight.abs() >= 1e-9)
   expect (math.sum_of(terms, term => term.weight * term.weight) - 1.0).abs() <= 1e-14
 
-  variance = math.sum_of(terms, a => math.sum_of(terms, b => {
-    a.weight * b.weight * (original.get(a.label, b.label) else panic("the labels are the table's"))
-  }))
-
+  variance = variance_of(terms, original)
   rounding = 1e-14 * F64(original.rows.size) * max(1.0, -variance)
   expect variance < 0.0 and (variance - conflict.variance).abs() <= rounding
 
