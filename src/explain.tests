@@ -72,6 +72,7 @@ fn expect_true_conflict(original: Table) {
 
   // No other combination has a lower variance.
   expect reference.is_above(original.rows, variance - rounding)
+  expect_true_formula(original)
 }
 
 test "the conflict in guesses is the most negative combination, scaled and in order" (seed: u32) {
