@@ -137,6 +137,8 @@ pub Change is Shown {
 
 pub Conflict is Shown {
   fn text(self) -> Text {
+    // Rounding the weights more coarsely than this could make their variance positive.
+    precision = min(@variance.abs(), 1.0).sqrt() / F64(@terms.size)
     var sum = ""
     for i, term in @terms {
       if i > 0 {
@@ -144,7 +146,7 @@ pub Conflict is Shown {
       }
 
       weight = if i > 0 { term.weight.abs() } else { term.weight }
-      sum.add("{weight.to_fixed(places_to_show(weight))} * {term.label}")
+      sum.add("{weight.to_fixed(places_to_show(min(weight.abs(), precision)))} * {term.label}")
     }
 
     "{sum} has variance {@variance.to_fixed(places_to_show(@variance))}"

@@ -27,7 +27,7 @@ test "a conflict reads as a formula, and a tiny variance doesn't read as zero" {
   expect conflict_text(triangle(0.9, -1.2, 0.0))
     == "0.707 * v0 + 0.566 * v2 - 0.424 * v1 has variance -0.500"
   expect conflict_text(triangle(0.6000012, 0.8000016, 0.0))
-    == "0.707 * v0 - 0.566 * v2 - 0.424 * v1 has variance -0.000002"
+    == "0.7071 * v0 - 0.5657 * v2 - 0.4243 * v1 has variance -0.000002"
 }
 
 // Reads the formula back, as someone who checked it by hand would.
