@@ -546,8 +546,8 @@ test "scattered locks from a repaired table get the nearest repair" (seed: u32) 
 // With fewer than 1,000 rounds, Newton's method isn't tried, just as on a table that's too large
 // for it. The seeds are some that end in each way.
 test "an answer that's polished, or comes from the second try, or both, is the nearest" {
-  (polished, second_try, both) = ([2722, 3001, 3218], [71, 86, 237], [736, 826, 991])
-  for seed in each(polished, second_try, both) {
+  (polished, second_try, both) = ([2722, 3001, 3218], [71, 86, 193, 237], [736, 826, 991])
+  for seed in each(polished[..], second_try[..], both[..]) {
     var rng = random.new(seed)
     truth = repair(guessed(edit rng, 6)).table
     expect_nearest_with_scattered_locks(edit rng, truth, 0.7, 10.0, 999)
