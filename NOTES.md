@@ -9,6 +9,12 @@
   root of the cost), and of the distance of a change of 1 to the most trusted pair. A table that's
   valid only through the allowance for rounding doesn't count, since with locks that leave no room,
   that allowance alone can be worth as much.
+- Does each entry have to be near the nearest table's? We only bound the total. Around nearly
+  singular locks, with a trust ratio of 1,000, an entry has been 0.1 off. Bounding each entry would
+  turn more repairs into `:not_converged`.
+- Should locks that are invalid only because they were rounded be kept? We call them impossible,
+  which is what usually happens to a singular block that was saved to ten places or fewer. The
+  caller can repair that block first, and then lock it. The alternative is to move locked entries.
 
 ## Rules that must always hold
 1. The table that I get back is exactly symmetric, with ones on its diagonal, and has my labels.

@@ -73,13 +73,14 @@ The known causes of `:not_converged` are locks that leave almost no room, extrem
 | 6 | none | | 1e15 | 33% |
 | 6 | 30% | full | 1e6 | 0 of 5,000 * |
 | 6 | 30% | full | 1e12 | 2% * |
-| 10 | 40% | 3 | 1 | 0.1% * |
-| 20 | 30% | 3 | 1 | 8% * |
+| 4 to 7, two of them near copies | 60% | 2 to 7 | 1 | 0.5% * |
+| 10 | 40% | 3 | 1 | 0 of 5,000 * |
+| 20 | 30% | 3 | 1 | 2% * |
 | 40 | 30% | 3 | 1 | 0 of 100 |
-| 40 | 15% | 3 | 1 | 28% |
+| 40 | 15% | 3 | 1 | 12% |
 | 70 | 10% | 3 | 1 | 8 of 10 |
 
-Tests hold down the rates that are marked *, on samples of 30 or 100.
+Tests hold down the rates that are marked *, on samples of 30 to 400.
 
 ## How far you can rely on it
 **Proved,** for calls that don't panic:
@@ -94,14 +95,15 @@ Tests hold down the rates that are marked *, on samples of 30 or 100.
 
 **Checked on every call:**
 - The table that's returned has passed the factoring check. It's proved that no path skips that check. That the check itself is right is only tested, against exact arithmetic for up to 9 variables, and known eigenvalues for up to 60.
-- A repair's distance from your table, which is the root of the sum that it minimizes, is within 0.03% of a lower bound for all tables that keep your locks and have no negative eigenvalue. For a small repair, that's 0.03% of the distance of a change of 1 to the most trusted pair. So this says little about pairs with far less trust than that one. Around nearly singular locks the bound is partly an estimate. This check, and that no path skips it, are only tested.
+- A repair's distance from your table, which is the root of the sum that it minimizes, is within 0.03% of a lower bound for all tables that keep your locks and have no negative eigenvalue. For a small repair, that's 0.03% of the distance of a change of 1 to the most trusted pair. So this says little about pairs with far less trust than that one, and rounding blunts it if one variable has over 1e5 times the trust of any other. Around nearly singular locks the bound is partly an estimate. This check, and that no path skips it, are only tested.
 
 **Only tested:**
-- That a repair is found, at the rates above.
+- That a repair is found, at the rates above, and that a failure is of the right kind.
+- That a repaired table has no eigenvalue below 5e-9 if the locks leave room, for trust ratios of up to 1e12.
 - That it's the nearest. It's compared with:
   - a published example, and answers that are known by construction, to 1e-5 in each entry. Those have up to 100 variables with locks, and trust ratios of up to 1e9 without.
   - an independent interior-point method, for up to 6 variables to 1e-4 in each entry, or 3e-3 around a singular locked block.
-  - that method's distance, to 0.1% or better and for up to 20 variables, where the locks leave little or no room. That covers singular blocks that overlap, tight rings, a locked repaired table and scattered locks. Single entries there have been seen to differ by up to 0.01.
-- That the conflict has the negative variance that it says, that no combination has a lower one, and that the squares of its weights add up to 1.
+  - that method's distance, to 0.1% or better and for up to 20 variables, where the locks leave little or no room. That covers singular blocks that overlap, tight rings, a locked repaired table, scattered locks, and near copies beside unrelated variables with far more trust. Single entries there have been seen to differ by about 0.01, and by 0.1 at a trust ratio of 1,000.
+- That the conflict has the negative variance that it says, that it's still negative as printed, that no combination has a lower one, and that the squares of its weights add up to 1.
 - That the locks that are named as impossible can't hold together, even without the others. The independent method judges that, for up to 9 variables.
 - That no input causes a panic.
