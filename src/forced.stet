@@ -41,6 +41,13 @@ pub fn with_forced_entries(original: Table, locked: Locks) -> (Table, Locks)? {
 
   var rows = copy original.rows, cells = locked.cells.keys()
   for i in 0..size {
+    invariant every a in 0..size {
+      every b in 0..a {
+        identical(rows[a][b], original.rows[a][b])
+          or not (locked.requires(a, b) or rows[a][b].abs() > 1.0)
+      }
+    }
+
     for j in 0..i {
       room = to_same[i][j] + to_opposite[i][j] - pi
       if locked.requires(i, j) or room.abs() > angle_rounding { continue }
