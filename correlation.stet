@@ -2,9 +2,11 @@
 
 pub module
 
+import ./src/decimals
 import ./src/explain
 import ./src/failures
 import ./src/locks as locking
+import ./src/rounding
 import ./src/search
 import ./src/tables
 
@@ -15,6 +17,7 @@ pub type Change = explain.Change
 pub type Conflict = explain.Conflict
 pub type Term = explain.Term
 pub type RepairError = failures.RepairError
+pub type PublishError = failures.PublishError
 
 // Says what's impossible about a table without repairing it. Returns none if it's valid.
 pub fn find_conflict(original: Table) -> Conflict? { explain.find_conflict(original) }
@@ -135,3 +138,39 @@ pub fn Repair.largest_changes(self, count: Size) -> [Change] {
 
   @changes.first_items(count)
 }
+
+pub data Publication {
+  table: Table,
+  // Every correlation that moved, even if only by rounding, with the largest change first.
+  changes: List<Change>,
+  // What was impossible about the original, or none if it was valid.
+  conflict: Conflict?,
+}
+
+// Returns a valid table near the original that can be printed at 1 to 8 decimal places, and read
+// back, without changing. The other arguments are those of `repair`.
+pub fn publish(
+  original: Table,
+  places: Int,
+  trust: Map<Text, F64> = Map(),
+  locks: [Pair] = [],
+  max_rounds: Size = 10_000,
+) -> Publication fails PublishError | RepairError {
+  if decimals.Places.of(places) is none { fail PublishError.places_out_of_range(places) }
+  _ = trust_by_position(original, trust)
+  locked = locking.Locks(locks_by_position(original, locks))
+  unfit = decimals.unfit_locks(original, locked, places)
+  if not unfit.is_empty() { fail PublishError.locks_do_not_fit(unfit) }
+  if original.is_valid() and decimals.all_fit(original, places) {
+    return Publication { table: original, changes: [], conflict: none }
+  }
+
+  repaired = repair(original, trust, locks, max_rounds)
+  published = rounding.near_table(repaired.table, locked, places)
+    else fail PublishError.no_table_found(places)
+  changes = explain.list_changes(original, published)
+  Publication { table: published, changes, conflict: repaired.conflict }
+}
+
+// Returns at most `count` changes, with the largest first.
+pub fn Publication.largest_changes(self, count: Size) -> [Change] { @changes.first_items(count) }

@@ -1,4 +1,4 @@
-// The ways that a repair can fail.
+// The ways that repairing or publishing a table can fail.
 
 import ./tables { Pair }
 
@@ -19,6 +19,26 @@ pub RepairError is Shown {
         "no valid table can keep these locks: {pairs.map(pair => "{pair}").join("; ")}"
       :not_converged(rounds) =>
         "the repair hadn't settled on a valid table after {rounds.with_noun("round", "rounds")}"
+    }
+  }
+}
+
+// Publishing can also fail in any way that a repair can.
+pub type PublishError =
+  | places_out_of_range(Int)
+  // These locked entries have too many decimal places, and a lock is never rounded.
+  | locks_do_not_fit(List<Pair>)
+  // Holds the places. The locks can hold, and a table may even exist at these places.
+  | no_table_found(Int)
+
+pub PublishError is Shown {
+  fn text(self) -> Text {
+    match self {
+      :places_out_of_range(places) => "a table is published at 1 to 8 decimal places, not {places}"
+      :locks_do_not_fit(pairs) =>
+        "these locks have too many decimal places: {pairs.map(pair => "{pair}").join("; ")}"
+      :no_table_found(places) =>
+        "no valid table was found at {places.with_noun("decimal place", "decimal places")}"
     }
   }
 }

@@ -18,8 +18,10 @@ pub fn rounding_allowance(size: Size) -> F64 { 1e-13 * F64(size) }
 
 // Whether a symmetric matrix has a Cholesky factor, once the rounding allowance is added to its
 // diagonal. Without that, a singular matrix would pass or fail by luck.
-pub fn can_factor(matrix: Matrix) -> Bool {
-  allowance = rounding_allowance(matrix.size)
+pub fn can_factor(matrix: Matrix) -> Bool { is_above(matrix, -rounding_allowance(matrix.size)) }
+
+// Whether every eigenvalue of a symmetric matrix is above `bound`, by Cholesky factoring.
+pub fn is_above(matrix: Matrix, bound: F64) -> Bool {
   var factor = List<List<F64>>()
   for i, row in matrix {
     var solved = List<F64>()
@@ -27,7 +29,7 @@ pub fn can_factor(matrix: Matrix) -> Bool {
       solved.push((row[j] - math.dot(solved, earlier[..j])) / earlier[j])
     }
 
-    pivot = row[i] + allowance - math.dot(solved, solved)
+    pivot = row[i] - bound - math.dot(solved, solved)
     if not pivot.is_finite() or pivot <= 0.0 { return false }
     solved.push(pivot.sqrt())
     factor.push(solved)

@@ -1,0 +1,116 @@
+import correlation { Pair, Publication, PublishError, RepairError, Table, publish, repair }
+import /src/reference
+import /src/samples { labeled, triangle }
+
+fn trusting(weights: [F64]) -> Map<Text, F64> {
+  Map.of_pairs(List.filled_by(weights.size, i => ("v{i}", weights[i])))
+}
+
+fn pairs_at(cells: [(Int, Int)]) -> List<Pair> { cells.map(((i, j)) => Pair("v{i}", "v{j}")) }
+
+fn has_margin(source: Table) -> Bool { reference.is_above(source.rows, 5e-9) }
+
+// Publishes a table, and tests the rules that hold for every result.
+fn checked(
+  original: Table,
+  places: Int,
+  trust: Map<Text, F64> = Map(),
+  locks: [Pair] = [],
+  max_rounds: Size = 10_000,
+) -> Publication {
+  published = publish(original, places, trust, locks, max_rounds)
+  rows = published.table.rows
+  expect published.table.labels == original.labels
+  expect published.table.is_valid() and reference.is_above(rows, -2e-13 * F64(rows.size))
+  expect published.conflict == correlation.find_conflict(original)
+  for i, row in rows {
+    for j, entry in row {
+      expect entry.to_fixed(places).to_float() == entry
+      expect entry != 0.0 or entry.bits() == 0 or entry.bits() == original.rows[i][j].bits()
+    }
+  }
+
+  for pair in locks {
+    expect published.table.get(pair.first, pair.second) == original.get(pair.first, pair.second)
+  }
+
+  for more in [places, min(places + 3, 8)] {
+    again = publish(published.table, more, trust, locks)
+    expect again.table.rows == rows and again.changes.is_empty()
+  }
+
+  expect_true_changes(original, published)
+  published
+}
+
+fn expect_true_changes(original: Table, published: Publication) {
+  var replayed = copy original.rows
+  for k, change in published.changes {
+    i = original.labels.find(change.pair.first) else panic("the label is the table's")
+    j = original.labels.find(change.pair.second) else panic("the label is the table's")
+    expect i < j and change.before == replayed[i][j] and change.after != change.before
+    expect k == 0 or change.amount() <= published.changes[k - 1].amount()
+    replayed[i][j] = change.after
+    replayed[j][i] = change.after
+  }
+
+  expect replayed == published.table.rows
+}
+
+test "a valid table is just rounded, if that leaves it the margin" {
+  published = checked(triangle(0.314, -0.002, 0.268), 2)
+  expect published.table.rows == triangle(0.31, 0.0, 0.27).rows
+  expect published.table.rows[0][2].bits() == 0
+  expect published.changes.size == 3 and published.conflict is none
+  expect published.largest_changes(1).map(change => change.pair) == pairs_at([(0, 1)])
+  expect published.largest_changes(10).size == 3
+}
+
+test "a valid table that fits is published unchanged, even if it's singular or empty" {
+  original =
+    each(triangle(0.5, 0.5, -0.5), triangle(1.0, -1.0, -1.0), labeled([[1.0]]), labeled([]))
+  published = checked(original, each(1, 2, 8))
+  expect published.table.rows == original.rows and published.changes.is_empty()
+}
+
+test "a negative zero only stays if it's locked, or if nothing changes" {
+  published = checked(triangle(-0.0, -0.0, 0.123), 2, locks: pairs_at([(0, 1)])).table
+  expect published.rows[0][1].bits() != 0 and published.rows[0][2].bits() == 0
+  expect checked(triangle(-0.0, 0.0, 0.12), 2).table.rows[0][1].bits() != 0
+}
+
+test "publishing fails for the first reason that applies" {
+  original = triangle(0.905, 0.9, -0.9)
+  locks = pairs_at([(0, 1), (0, 2), (1, 2), (1, 0)])
+  mistaken = trusting([0.0])
+  expect publish(original, 0, mistaken, locks) fails PublishError.places_out_of_range(0)
+  expect publish(original, 9, locks: locks) fails PublishError.places_out_of_range(9)
+  expect publish(original, 2, mistaken, locks) fails RepairError.invalid_trust("v0")
+  expect publish(original, 2, locks: locks + pairs_at([(0, 3)])) fails RepairError.unknown_label(
+    "v3"
+  )
+  expect publish(original, 2, locks: locks) fails PublishError.locks_do_not_fit([
+    Pair { first: "v0", second: "v1" },
+  ])
+  expect publish(original, 3, locks: locks) fails RepairError.impossible_locks([_, _, _])
+  expect publish(original, 3, max_rounds: 1) fails RepairError.not_converged(1)
+}
+
+fn failure_text(original: Table, places: Int, locks: [Pair]) -> Text? {
+  _ = publish(original, places, locks: locks) catch e { return "{e}" }
+  none
+}
+
+test "locks that don't fit are named in the table's order, even if the table is valid" {
+  original = triangle(0.314, -0.002, 0.268)
+  expect failure_text(original, 2, pairs_at([(0, 1)]))
+    == "these locks have too many decimal places: v0 and v1"
+  expect failure_text(original, 2, pairs_at([(2, 1), (1, 1), (2, 0), (1, 2)]))
+    == "these locks have too many decimal places: v0 and v2; v1 and v2"
+}
+
+test "a failure to publish gives the places" {
+  expect failure_text(labeled([]), -1, [])
+    == "a table is published at 1 to 8 decimal places, not -1"
+  expect "{PublishError.no_table_found(1)}" == "no valid table was found at 1 decimal place"
+}
