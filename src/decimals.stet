@@ -5,6 +5,9 @@ import ./tables { Pair, Table }
 
 pub type Places = Int where 1 <= it <= 8
 
+// One unit in the last place.
+pub fn step(places: Places) -> F64 { F64.from_decimal(1, -places) }
+
 // Whether printing an entry and reading it back gives the same number.
 pub fn fits(entry: F64, places: Places) -> Bool { entry.to_fixed(places).to_float() == entry }
 

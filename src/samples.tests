@@ -23,6 +23,17 @@ pub fn guessed(edit rng: random.Rng, size: Size) -> Table {
   }))
 }
 
+// Each correlation is drawn evenly from -0.25, 0, 0.25, 0.5 and 0.75.
+pub fn expert(edit rng: random.Rng, size: Size) -> Table {
+  guesses = matrices.build(size, (i, j) => if i == j { 1.0 } else { F64(rng.between(-1, 3)) / 4.0 })
+  labeled(matrices.mirrored(guesses))
+}
+
+// A valid table of points along a smooth curve, whose two ends have this correlation.
+pub fn curve(size: Size, ends: F64) -> Table {
+  labeled(matrices.build(size, (i, j) => ends.pow((F64(i - j) / F64(size - 1)).powi(2))))
+}
+
 // A valid table, as if from data. It's singular if there are fewer observations than variables.
 pub fn measured(edit rng: random.Rng, size: Size, observations: Size) -> Table {
   series =

@@ -1,4 +1,7 @@
 import correlation { Pair, Publication, PublishError, RepairError, Table, publish, repair }
+import random
+import /src/decimals { Places }
+import /src/matrices
 import /src/reference
 import /src/samples { labeled, triangle }
 
@@ -113,4 +116,90 @@ test "a failure to publish gives the places" {
   expect failure_text(labeled([]), -1, [])
     == "a table is published at 1 to 8 decimal places, not -1"
   expect "{PublishError.no_table_found(1)}" == "no valid table was found at 1 decimal place"
+}
+
+fn cost(original: Table, changed: Table, weights: [F64]) -> F64 {
+  var total = 0.0
+  for i, row in changed.rows {
+    for j in 0..i {
+      total += weights[i] * weights[j] * (row[j] - original.rows[i][j]).powi(2)
+    }
+  }
+
+  total
+}
+
+// By how many steps a published table's typical change exceeds the repair's.
+fn excess(
+  original: Table,
+  published: Table,
+  places: Int,
+  weights: [F64],
+  locks: [Pair] = [],
+) -> F64 {
+  var total_weight = 0.0
+  for i, weight in weights {
+    for other in weights[..i] { total_weight += weight * other }
+  }
+
+  repaired = repair(original, trusting(weights), locks).table
+  further = cost(original, published, weights).sqrt() - cost(original, repaired, weights).sqrt()
+  further / total_weight.sqrt() * F64(10).powi(places)
+}
+
+test "a correlation isn't rounded to 1, which has no margin" {
+  expect checked(labeled([[1.0, 0.999], [0.999, 1.0]]), 2).table.rows[0][1] == 0.99
+  expect checked(labeled([[1.0, -1.3], [-1.3, 1.0]]), 8).table.rows[0][1] == -0.99999999
+}
+
+test "an invalid table isn't rounded to a singular one" {
+  original = triangle(0.9, 0.9, -0.9)
+  published = checked(original, 2)
+  expect has_margin(published.table) and cost(original, published.table, [1.0; 3]) <= 0.505
+  expect published.conflict is some(conflict) and conflict.variance.is_near(-0.8, 1e-12)
+}
+
+test "the only free entry goes to the first step that has the margin" {
+  (places, expected) = each((2, 0.63), (1, 0.7))
+  published = checked(triangle(0.9, 0.9, -0.9), places, locks: pairs_at([(0, 1), (0, 2)]))
+  expect published.table.rows == triangle(0.9, 0.9, expected).rows and published.changes.size == 1
+}
+
+test "a lock at 1 is published in a singular table" {
+  rows = checked(triangle(1.0, 0.3, 0.55), 2, locks: pairs_at([(0, 1)])).table.rows
+  expect rows == triangle(1.0, 0.42, 0.42).rows or rows == triangle(1.0, 0.43, 0.43).rows
+}
+
+test "an entry that the locks force is published only if it fits" {
+  original = labeled([
+    [1.0, 0.6, 0.8, 0.5],
+    [0.6, 1.0, 0.0, 0.1],
+    [0.8, 0.0, 1.0, 0.1],
+    [0.5, 0.1, 0.1, 1.0],
+  ])
+
+  locks = pairs_at([(0, 1), (0, 2), (1, 2), (1, 3), (2, 3)])
+  changes = checked(original, 2, locks: locks).changes
+  expect changes.size == 1 and changes[0].pair == Pair("v0", "v3") and changes[0].after == 0.14
+  expect publish(original, 1, locks: locks) fails PublishError.no_table_found(1)
+}
+
+test "with no locks, there's always a table with the margin, within a step for each variable" (
+  seed: u32,
+  places: Places,
+) {
+  var rng = random.new(seed)
+  size = rng.between(2, 12)
+  ratio = F64(1e9).pow(rng.float())
+  weights = List.filled_by(size, _ => ratio.pow(rng.float()))
+  for original in [
+    samples.guessed(edit rng, size),
+    samples.measured(edit rng, size, 2),
+    samples.curve(size, rng.float()),
+  ] {
+    // A valid table's repair takes no rounds.
+    max_rounds = if original.is_valid() { 0 } else { 10_000 }
+    published = checked(original, places, trusting(weights), [], max_rounds).table
+    expect has_margin(published) and excess(original, published, places, weights) <= F64(size)
+  }
 }
