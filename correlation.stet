@@ -157,7 +157,7 @@ pub fn publish(
   max_rounds: Size = 10_000,
 ) -> Publication fails PublishError | RepairError {
   if decimals.Places.of(places) is none { fail PublishError.places_out_of_range(places) }
-  _ = trust_by_position(original, trust)
+  weights = trust_by_position(original, trust)
   locked = locking.Locks(locks_by_position(original, locks))
   unfit = decimals.unfit_locks(original, locked, places)
   if not unfit.is_empty() { fail PublishError.locks_do_not_fit(unfit) }
@@ -166,7 +166,7 @@ pub fn publish(
   }
 
   repaired = repair(original, trust, locks, max_rounds)
-  published = rounding.near_table(repaired.table, locked, places)
+  published = rounding.near_table(original, repaired.table, weights, locked, places)
     else fail PublishError.no_table_found(places)
   changes = explain.list_changes(original, published)
   Publication { table: published, changes, conflict: repaired.conflict }

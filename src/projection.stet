@@ -142,6 +142,9 @@ fn Problem.pin(edit self, pinned: groups.Pinned, margin: F64) {
   @tolerance = groups.most_pinned_variance
 }
 
+// Replaces the eigenvalues' margin. The floor has to give pinned combinations no variance.
+pub fn Problem.set_floor(edit self, take floor: Matrix) { @floor = floor }
+
 pub fn Problem.no_correction(self) -> List<F64> { List.filled(@required.size, 0.0) }
 
 // Returns none if the numbers have overflowed.

@@ -1,13 +1,13 @@
 import ./samples { triangle }
 
 test "with no locks, the roomiest table is the identity" {
-  expect roomiest(triangle(0.5, 0.5, -0.5), Locks([])) == matrices.identity(3)
+  expect roomiest(triangle(0.5, 0.5, -0.5), Locks([]), 0.01) == matrices.identity(3)
 }
 
 test "the ends of a chain of locks get the product of its links, even from a singular table" {
   for valid in [triangle(0.9, 0.9, 0.62), triangle(1.0, -0.3, -0.3)] {
     (first, second) = (valid.rows[0][1], valid.rows[0][2])
-    rows = roomiest(valid, Locks([(0, 1), (0, 2)]))
+    rows = roomiest(valid, Locks([(0, 1), (0, 2)]), 0.01)
     expect matrices.largest_difference(rows, triangle(first, second, first * second).rows) <= 1e-11
   }
 }

@@ -6,6 +6,7 @@
 import ./decimals { Places }
 import ./locks { Locks }
 import ./matrices { Matrix }
+import ./projection
 import ./room
 import ./tables { Table }
 
@@ -15,28 +16,88 @@ const margin = 5e-9
 // Each try moves this many times as far as the last.
 const growth = 1.25
 
-type Goal { repaired: Table, locked: Locks, places: Places, needs_margin: Bool }
+type Goal {
+  original: read Table,
+  repaired: read Table,
+  trust: [F64],
+  locked: read Locks,
+  places: Places,
+  needs_margin: Bool,
+}
 
 // Returns a valid table near the repaired one whose entries all fit, or none if it finds none. It
 // only lacks the margin if no table that has it was found.
-pub fn near_table(repaired: Table, locked: Locks, places: Places) -> Table? {
-  goal = Goal { repaired, locked, places, needs_margin: true }
+pub fn near_table(
+  original: Table,
+  repaired: Table,
+  trust: [F64],
+  locked: Locks,
+  places: Places,
+) -> Table? {
+  goal = Goal { original, repaired, trust, locked, places, needs_margin: true }
   if goal.round(repaired.rows) is some(rounded) { return rounded }
-  roomiest = room.roomiest(repaired, locked)
-  goal.blend_toward(roomiest) else Goal { ..goal, needs_margin: false }.blend_toward(roomiest)
+  roomiest = room.roomiest(repaired, locked, decimals.step(places))
+  if matrices.is_above(roomiest, margin) and goal.search(roomiest) is some(found) { return found }
+  lesser = Goal { ..goal, needs_margin: false }
+  lesser.round(repaired.rows) else lesser.search(roomiest)
 }
 
-// Mixes in more and more of the roomiest table. With no locks this can't fail. Rounding lowers an
-// eigenvalue by at most half a step for each other variable, so that share of the identity is
-// enough, and then no entry has moved by more than a step for each variable.
-fn Goal.blend_toward(self, roomiest: Matrix) -> Table? {
+// Heading straight for the roomiest table is the surest way, but it moves every entry, however much
+// it's trusted. So this also heads for the nearest tables that have more and more room.
+fn Goal.search(self, roomiest: Matrix) -> Table? {
+  step = decimals.step(@places)
+  least = if @needs_margin { margin } else { 0.0 }
+  var best = @blend_toward(roomiest), last_excess = F64.infinity()
+
+  // Rounding typically lowers an eigenvalue by a little over half of this.
+  var wanted = F64(roomiest.size).sqrt() * step
+  loop {
+    floor = room.floor_for(roomiest, @trust, least, wanted)
+    target = room.nearest_above(floor, @repaired, @trust, @locked) else break
+    if @blend_toward(target) is some(found) {
+      excess = @excess(found)
+      if not (best is some(other) and @excess(other) <= excess) { best = found }
+      if excess <= step or excess >= last_excess { break }
+      last_excess = excess
+    }
+
+    if wanted >= 0.5 { break }
+    wanted *= 4.0
+  }
+
+  best
+}
+
+// How far a table's typical change exceeds the repair's.
+fn Goal.excess(self, rounded: Table) -> F64 {
+  @typical_change(rounded) - @typical_change(@repaired)
+}
+
+fn Goal.typical_change(self, changed: Table) -> F64 {
+  scales = projection.scales_for(@trust)
+  var cost = 0.0, total_weight = 0.0
+  for i, row in changed.rows {
+    for j in 0..i {
+      weight = (scales[i] * scales[j]).powi(2)
+      cost += weight * (row[j] - @original.rows[i][j]).powi(2)
+      total_weight += weight
+    }
+  }
+
+  (cost / total_weight).sqrt()
+}
+
+// Mixes in more and more of the target. With no locks and the identity, this can't fail. Rounding
+// lowers an eigenvalue by at most half a step for each other variable, so that share is enough, and
+// then no entry has moved by more than a step for each variable.
+fn Goal.blend_toward(self, target: Matrix) -> Table? {
   var share = 0.0
   while share < 1.0 {
-    if @round(blend(@repaired.rows, roomiest, share)) is some(rounded) { return rounded }
+    if @round(blend(@repaired.rows, target, share)) is some(rounded) { return rounded }
     share = max(growth * share, decimals.step(@places) / 4.0)
   }
 
-  @round(roomiest)
+  @round(target)
 }
 
 fn blend(start: Matrix, end: Matrix, share: F64) -> Matrix {

@@ -203,3 +203,59 @@ test "with no locks, there's always a table with the margin, within a step for e
     expect has_margin(published) and excess(original, published, places, weights) <= F64(size)
   }
 }
+
+test "the README's table keeps its lock and stays near, though its rounded repair is invalid" {
+  original = labeled([
+    [1.0, 0.8, -0.4, 0.2],
+    [0.8, 1.0, 0.7, 0.1],
+    [-0.4, 0.7, 1.0, 0.3],
+    [0.2, 0.1, 0.3, 1.0],
+  ])
+  (weights, locks) = ([1.0, 4.0, 1.0, 0.5], pairs_at([(0, 1)]))
+  repaired = repair(original, trusting(weights), locks).table
+  expect not labeled(repaired.rows.map(row => row.map(entry => entry.round_to(2)))).is_valid()
+  published = checked(original, 2, trusting(weights), locks).table
+  expect has_margin(published) and cost(original, published, weights) <= 0.231
+}
+
+fn expect_margin_within(steps: F64, original: Table, places: Int, locks: [Pair] = []) {
+  published = checked(original, places, locks: locks).table
+  expect has_margin(published)
+  expect excess(original, published, places, original.rows.map(_ => 1.0), locks) <= steps
+}
+
+test "expert tables of twelve variables are published within a step of their repairs" {
+  set_time_limit(120s)
+  places = each(2, 4, 6)
+  var rng = random.new(1)
+  for _ in 0..100 {
+    expect_margin_within(1.0, samples.expert(edit rng, 12), places)
+  }
+}
+
+test "so is an expert table of two hundred variables" {
+  set_time_limit(120s)
+  var rng = random.new(1)
+  expect_margin_within(1.0, samples.expert(edit rng, 200), each(2, 4, 6))
+}
+
+test "so is an expert table of a hundred variables, with twenty of them locked" {
+  set_time_limit(120s)
+  var rng = random.new(1)
+  halves = labeled(matrices.build(100, (i, j) => if i == j { 1.0 } else { 0.5 }))
+  mixed = samples.mix(halves, samples.expert(edit rng, 100), (i, _) => i < 20)
+  expect_margin_within(1.0, mixed.table, each(2, 4, 6), mixed.locks)
+}
+
+test "the room for rounding comes from the variables with less trust" {
+  set_time_limit(120s)
+  places = each(2, 4, 6)
+  var rng = random.new(1)
+  weights = List.filled_by(60, i => if i % 25 == 0 { 1e4 } else { 1.0 })
+  for original in [samples.expert(edit rng, 60), samples.curve(60, 0.5)] {
+    published = checked(original, places, trusting(weights)).table
+    expect has_margin(published) and excess(original, published, places, weights) <= 1.0
+    repaired = repair(original, trusting(weights)).table
+    expect (published.rows[0][25] - repaired.rows[0][25]).abs() <= F64(0.1).powi(places)
+  }
+}
