@@ -3,9 +3,11 @@
 import math
 import ./accelerator { Accelerator }
 import ./eigen
+import ./groups
 import ./locks { Locks }
 import ./matrices { Matrix, add_multiple }
 import ./projection { Problem }
+import ./responses
 import ./tables { Table }
 
 // These tables only show which way to move, so they needn't be exact. A search ends once it's
@@ -16,51 +18,61 @@ const most_rounds = 200
 // Estimates the table that has a valid one's locked entries and the largest determinant. With no
 // locks, that's the identity.
 //
-// Each variable in turn keeps the part of itself that its locked partners explain, and the rest is
-// made independent of everything. That keeps the locks, and never lowers the determinant.
+// Each variable in turn is detached from the others, which keeps the locks and never lowers the
+// determinant. Those in a tight group hold each other in place, so they're also detached together.
 pub fn roomiest(valid: Table, locked: Locks, step: F64) -> Matrix {
   size = valid.rows.size
+  tight_groups = responses.choose_groups(valid.rows, groups.locked_groups(locked, size))
   var rows = copy valid.rows
   for _ in 0..most_rounds {
-    var moved = 0.0
-    for i in 0..size {
-      partners = List.filled_by(size, j => j).filter(j => j != i and locked.requires(i, j))
-      part = explained_part(rows, i, partners)
-      if not matrices.length(part).is_finite() { continue }
-      for j in 0..size {
-        if locked.requires(i, j) { continue }
-        moved = max(moved, (part[j] - rows[i][j]).abs())
-        rows[i][j] = part[j]
-        rows[j][i] = part[j]
-      }
-    }
-
+    before = rows
+    for members in tight_groups { detach(edit rows, members, locked) }
+    for i in 0..size { detach(edit rows, [i], locked) }
+    if not matrices.magnitude(rows).is_finite() { return before }
     has_ample_room = matrices.is_above(rows, 10.0 * F64(size) * step)
-    if has_ample_room or moved <= close_enough * step { break }
+    if has_ample_room or matrices.largest_difference(rows, before) <= close_enough * step { break }
   }
 
   rows
 }
 
-// Regresses a variable on its partners by Gram-Schmidt, and returns the fitted part's covariance
-// with every variable.
-fn explained_part(rows: Matrix, variable: Int, partners: [Int]) -> List<F64> {
-  allowance = matrices.rounding_allowance(rows.size)
-  var basis = List<List<F64>>(), part = List.filled(rows.size, 0.0)
-  for partner in partners {
-    var rest = copy rows[partner]
-
-    // As in the factoring check, this keeps the pivots of a singular table positive.
-    rest[partner] += 2.0 * allowance
-    for earlier in basis { add_multiple(edit rest, -earlier[partner], earlier) }
-    if rest[partner] < allowance / 2.0 { continue }
-    deviation = rest[partner].sqrt()
-    for edit entry in rest { entry /= deviation }
-    add_multiple(edit part, rest[variable], rest)
-    basis.push(rest)
+// Leaves these variables related to the others only through the partners that they're locked to.
+fn detach(edit rows: Matrix, members: [Int], locked: Locks) {
+  var partners = List<Int>(), strangers = List<Int>()
+  for j in 0..rows.size {
+    if members.has(j) { continue }
+    if members.any(i => locked.requires(i, j)) { partners.push(j) } else { strangers.push(j) }
   }
 
-  part
+  if strangers.is_empty() { return }
+  factors = factors_of(rows, partners)
+  for i in members {
+    var explained = List.filled(rows.size, 0.0)
+    for factor in factors { add_multiple(edit explained, factor[i], factor) }
+    for j in strangers {
+      rows[i][j] = explained[j]
+      rows[j][i] = explained[j]
+    }
+  }
+}
+
+// Makes uncorrelated factors from these variables by Gram-Schmidt, and returns each factor's
+// correlation with every variable.
+fn factors_of(rows: Matrix, variables: [Int]) -> Matrix {
+  allowance = matrices.rounding_allowance(rows.size)
+  var factors = List<List<F64>>()
+  for i in variables {
+    var rest = copy rows[i]
+
+    // As in the factoring check, this keeps the pivots of a singular table positive.
+    rest[i] += 2.0 * allowance
+    for earlier in factors { add_multiple(edit rest, -earlier[i], earlier) }
+    if rest[i] < allowance / 2.0 { continue }
+    deviation = rest[i].sqrt()
+    factors.push(rest.map(entry => entry / deviation))
+  }
+
+  factors
 }
 
 // A floor for a table's eigenvalues, which is up to `wanted` above `least`. In no direction does it

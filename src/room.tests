@@ -11,3 +11,9 @@ test "the ends of a chain of locks get the product of its links, even from a sin
     expect matrices.largest_difference(rows, triangle(first, second, first * second).rows) <= 1e-11
   }
 }
+
+test "two groups that are each locked at 1 become unrelated" {
+  together = matrices.build(4, (i, j) => if i / 2 == j / 2 { 1.0 } else { 0.9 })
+  apart = matrices.build(4, (i, j) => if i / 2 == j / 2 { 1.0 } else { 0.0 })
+  expect roomiest(samples.labeled(together), Locks([(0, 1), (2, 3)]), 0.01) == apart
+}
