@@ -32,6 +32,8 @@ type Kind =
   | near_copies
   // The same, at 1.
   | copies
+  // Each variable is locked to the next at 0.98, or at 0.9 for one place.
+  | chain
   // Half of the variables are locked as they were published.
   | extended
   // Three variables are locked at 0.6, 0.8 and 0.
@@ -107,6 +109,10 @@ fn draw(kind: Kind, size: Size, places: Int, seed: Int) -> Sample {
     :near_copies | :copies => {
       value = if kind is :copies { 1.0 } else { (1.0 - F64(0.1).powi(places)).round_to(places) }
       with_locks(guesses, (i, j) => if i / 2 == j / 2 { value } else { none })
+    }
+    :chain => {
+      link = if places == 1 { 0.9 } else { 0.98 }
+      with_locks(guesses, (i, j) => if i == j + 1 { link } else { none })
     }
     :extended => {
       earlier = correlation.publish(expert(edit rng, size / 2), places).table

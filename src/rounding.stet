@@ -8,6 +8,7 @@ import ./locks { Locks }
 import ./matrices { Matrix }
 import ./projection
 import ./room
+import ./steering
 import ./tables { Table }
 
 // With no eigenvalue below this, a caller's own Cholesky routine accepts a table.
@@ -23,6 +24,10 @@ type Goal {
   locked: read Locks,
   places: Places,
   needs_margin: Bool,
+}
+
+fn Goal.least_eigenvalue(self) -> F64 {
+  if @needs_margin { margin } else { 0.0 }
 }
 
 // Returns a valid table near the repaired one whose entries all fit, or none if it finds none. It
@@ -46,17 +51,16 @@ pub fn near_table(
 // it's trusted. So this also heads for the nearest tables that have more and more room.
 fn Goal.search(self, roomiest: Matrix) -> Table? {
   step = decimals.step(@places)
-  least = if @needs_margin { margin } else { 0.0 }
   var best = @blend_toward(roomiest), last_excess = F64.infinity()
 
   // Rounding typically lowers an eigenvalue by a little over half of this.
   var wanted = F64(roomiest.size).sqrt() * step
   loop {
-    floor = room.floor_for(roomiest, @trust, least, wanted)
+    floor = room.floor_for(roomiest, @trust, @least_eigenvalue(), wanted)
     target = room.nearest_above(floor, @repaired, @trust, @locked) else break
-    if @blend_toward(target) is some(found) {
+    if @approach(target, roomiest) is some(found) {
       excess = @excess(found)
-      if not (best is some(other) and @excess(other) <= excess) { best = found }
+      best = @nearer(best, found)
       if excess <= step or excess >= last_excess { break }
       last_excess = excess
     }
@@ -65,7 +69,34 @@ fn Goal.search(self, roomiest: Matrix) -> Table? {
     wanted *= 4.0
   }
 
-  best
+  best else @steer_toward(roomiest, roomiest)
+}
+
+// Steering takes longer, so it's only tried if plain rounding costs more than a step.
+fn Goal.approach(self, target: Matrix, roomiest: Matrix) -> Table? {
+  plain = @blend_toward(target)
+  if plain is some(found) and @excess(found) <= decimals.step(@places) { return found }
+  @nearer(plain, @steer_toward(target, roomiest))
+}
+
+fn Goal.steer_toward(self, target: Matrix, roomiest: Matrix) -> Table? {
+  for share in [0.0625, 0.125, 0.25, 0.375, 0.5, 0.75, 1.0] {
+    steered = steering.round(
+      blend(@repaired.rows, target, share),
+      roomiest,
+      @locked,
+      @places,
+      @least_eigenvalue(),
+    )
+    if @round(steered) is some(rounded) { return rounded }
+  }
+
+  none
+}
+
+fn Goal.nearer(self, first: Table?, second: Table?) -> Table? {
+  if first is some(a) and second is some(b) and @excess(b) < @excess(a) { return b }
+  first else second
 }
 
 // How far a table's typical change exceeds the repair's.
@@ -107,7 +138,7 @@ fn blend(start: Matrix, end: Matrix, share: F64) -> Matrix {
 // Rounds each free entry to the nearest step. Returns none unless that meets the goal.
 fn Goal.round(self, rows: Matrix) -> Table? {
   nearest = rows.map(row => row.map(entry => decimals.nearest(entry, @places)))
-  rounded = @locked.restore(@repaired, nearest)
+  rounded = @locked.restore(@original, nearest)
   if @needs_margin and not matrices.is_above(rounded.rows, margin) { return none }
   if rounded.is_valid() { rounded } else { none }
 }

@@ -259,3 +259,77 @@ test "the room for rounding comes from the variables with less trust" {
     expect (published.rows[0][25] - repaired.rows[0][25]).abs() <= F64(0.1).powi(places)
   }
 }
+
+test "entries are rounded together, so that a singular block of locks is kept at little cost" {
+  set_time_limit(120s)
+  block = each(triangle(0.6, 0.8, 0.0), triangle(0.5, 0.5, -0.5), triangle(1.0, -1.0, -1.0))
+  var rng = random.new(1)
+  for places in 1..=8 {
+    for _ in 0..5 {
+      mixed = samples.mix(block, samples.expert(edit rng, 12), (i, _) => i < 3)
+      published = checked(mixed.table, places, locks: mixed.locks).table
+      expect excess(mixed.table, published, places, [1.0; 12], mixed.locks) <= 1.0
+    }
+  }
+}
+
+test "ten pairs that are locked at 0.99 are published with the margin" {
+  var rng = random.new(1)
+  close = labeled(matrices.build(20, (i, j) => if i == j { 1.0 } else { 0.99 }))
+  mixed = samples.mix(close, samples.expert(edit rng, 20), (i, j) => i / 2 == j / 2)
+  expect_margin_within(1.0, mixed.table, 2, mixed.locks)
+}
+
+test "a published table can be locked when variables are added to it" {
+  set_time_limit(120s)
+  places = each(1, 2, 4)
+  var rng = random.new(1)
+  for _ in 0..20 {
+    earlier = publish(samples.expert(edit rng, 8), places).table
+    mixed = samples.mix(earlier, samples.expert(edit rng, 12), (i, _) => i < 8)
+    expect_margin_within(1.0, mixed.table, places, mixed.locks)
+  }
+}
+
+test "a yield curve of forty points is published within three steps" {
+  set_time_limit(120s)
+  expect_margin_within(3.0, samples.curve(40, 0.6), each(2, 4, 6))
+}
+
+// Whether the independent method can keep the locks with no eigenvalue below this.
+fn leaves_room(mixed: samples.Mixed, room: F64) -> Bool {
+  stretched = mixed.table.rows.map(row => row.map(entry => entry / (1.0 - room)))
+  reference.verdict(stretched, mixed.free) == :possible
+}
+
+test "if scattered locks leave two steps of room, a table with the margin is found" (
+  seed: u32,
+  places: Places,
+) {
+  var rng = random.new(seed)
+  size = rng.between(4, 9)
+  observations = rng.between(3, 9)
+  truth = samples.measured(edit rng, size, observations)
+  rounded = labeled(truth.rows.map(row => row.map(entry => entry.round_to(places))))
+  guesses = samples.guessed(edit rng, size)
+  mixed = samples.mix(rounded, guesses, (_, _) => rng.chance(0.4))
+  trust = trusting(List.filled_by(size, _ => F64(1000).pow(rng.float())))
+  if leaves_room(mixed, 2.0 * F64(0.1).powi(places)) {
+    expect has_margin(checked(mixed.table, places, trust, mixed.locks).table)
+  }
+}
+
+test "any numbers at all are published rightly, or refused" (
+  entries: [F64; 3],
+  weights: [F64; 2],
+  is_locked: [Bool; 3],
+  places: Places,
+) {
+  if not entries.all(value => value.is_finite()) { return }
+  original = each(triangle(entries[0], entries[1], entries[2]), triangle(0.9, 0.9, 0.620000001))
+  locks = pairs_at([(0, 1), (0, 2), (1, 2)].filter(((i, j)) => is_locked[i + j - 1]))
+  trust = trusting(weights.map(weight => weight.abs()))
+  _ = checked(original, places, trust, locks, 200) catch _ {
+    if locks.is_empty() { expect repair(original, trust, locks, 200) fails _ }
+  }
+}
