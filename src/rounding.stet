@@ -69,13 +69,22 @@ fn Goal.search(self, roomiest: Matrix) -> Table? {
     wanted *= 4.0
   }
 
+  if not @is_within_a_step(best) { best = @nearer(best, @blend_toward(@uniform())) }
   best else @steer_toward(roomiest, roomiest)
+}
+
+// A table whose free entries are all the repair's average, rounded. With many variables and few
+// places, the errors of rounding need more room than any table has, but this one has no errors.
+fn Goal.uniform(self) -> Matrix {
+  average = decimals.nearest(@mean((i, j) => @repaired.rows[i][j]), @places)
+  entry = average.clamp(0.0, 1.0 - decimals.step(@places))
+  @locked.restore(@original, matrices.build(@trust.size, (_, _) => entry)).rows
 }
 
 // Steering takes longer, so it's only tried if plain rounding costs more than a step.
 fn Goal.approach(self, target: Matrix, roomiest: Matrix) -> Table? {
   plain = @blend_toward(target)
-  if plain is some(found) and @excess(found) <= decimals.step(@places) { return found }
+  if @is_within_a_step(plain) { return plain }
   @nearer(plain, @steer_toward(target, roomiest))
 }
 
@@ -104,18 +113,27 @@ fn Goal.excess(self, rounded: Table) -> F64 {
   @typical_change(rounded) - @typical_change(@repaired)
 }
 
+fn Goal.is_within_a_step(self, found: Table?) -> Bool {
+  found is some(rounded) and @excess(rounded) <= decimals.step(@places)
+}
+
 fn Goal.typical_change(self, changed: Table) -> F64 {
+  @mean((i, j) => (changed.rows[i][j] - @original.rows[i][j]).powi(2)).sqrt()
+}
+
+// The mean over all pairs, weighted by trust.
+fn Goal.mean(self, value_at: fn(Int, Int) -> F64) -> F64 {
   scales = projection.scales_for(@trust)
-  var cost = 0.0, total_weight = 0.0
-  for i, row in changed.rows {
+  var total = 0.0, total_weight = 0.0
+  for i in 0..scales.size {
     for j in 0..i {
       weight = (scales[i] * scales[j]).powi(2)
-      cost += weight * (row[j] - @original.rows[i][j]).powi(2)
+      total += weight * value_at(i, j)
       total_weight += weight
     }
   }
 
-  (cost / total_weight).sqrt()
+  total / total_weight
 }
 
 // Mixes in more and more of the target. With no locks and the identity, this can't fail. Rounding

@@ -236,7 +236,7 @@ test "expert tables of twelve variables are published within a step of their rep
 test "so is an expert table of two hundred variables" {
   set_time_limit(120s)
   var rng = random.new(1)
-  expect_margin_within(1.0, samples.expert(edit rng, 200), each(2, 4, 6))
+  expect_margin_within(1.0, samples.expert(edit rng, 200), each(1, 2, 4, 6))
 }
 
 test "so is an expert table of a hundred variables, with twenty of them locked" {
@@ -244,7 +244,7 @@ test "so is an expert table of a hundred variables, with twenty of them locked" 
   var rng = random.new(1)
   halves = labeled(matrices.build(100, (i, j) => if i == j { 1.0 } else { 0.5 }))
   mixed = samples.mix(halves, samples.expert(edit rng, 100), (i, _) => i < 20)
-  expect_margin_within(1.0, mixed.table, each(2, 4, 6), mixed.locks)
+  expect_margin_within(1.0, mixed.table, each(1, 2, 4, 6), mixed.locks)
 }
 
 test "the room for rounding comes from the variables with less trust" {
