@@ -156,6 +156,44 @@ pub fn publish(
   locks: [Pair] = [],
   max_rounds: Size = 10_000,
 ) -> Publication fails PublishError | RepairError {
+  claim if succeeds {
+    result.table.is_valid() and result.table.labels == original.labels
+  }
+
+  claim if succeeds { 1 <= places <= 8 and reads_back(result.table, places) }
+
+  claim if succeeds {
+    every pair in locks {
+      identical(result.table.get(pair.first, pair.second), original.get(pair.first, pair.second))
+    }
+  }
+
+  claim if succeeds { (result.conflict is none) == original.is_valid() }
+  claim if succeeds { identical(result.conflict, find_conflict(original)) }
+
+  claim if succeeds {
+    explain.were_all_made(result.changes, original, result.table)
+      and explain.leave_none_out(result.changes, original, result.table)
+      and explain.repeat_no_pair(result.changes)
+      and explain.follow_the_order(result.changes, original.labels)
+      and explain.are_largest_first(result.changes)
+  }
+
+  spec is_trust_usable = every label, weight in trust {
+    original.labels.has(label) and weight.is_finite() and weight > 0.0
+  }
+
+  spec is_well_formed = 1 <= places <= 8 and is_trust_usable and every pair in locks {
+    original.labels.has(pair.first) and original.labels.has(pair.second)
+  }
+
+  claim if not is_well_formed { fails }
+
+  // With the first two claims, this means that publishing a result again changes nothing.
+  claim if is_well_formed and original.is_valid() and reads_back(original, places) {
+    succeeds and identical(result.table, original) and result.changes.is_empty()
+  }
+
   if decimals.Places.of(places) is none { fail PublishError.places_out_of_range(places) }
   weights = trust_by_position(original, trust)
   locked = locking.Locks(locks_by_position(original, locks))
@@ -168,9 +206,24 @@ pub fn publish(
   repaired = repair(original, trust, locks, max_rounds)
   published = rounding.near_table(original, repaired.table, weights, locked, places)
     else fail PublishError.no_table_found(places)
+  if not decimals.all_fit(published, places) {
+    panic("every entry is rounded, or a lock that fits")
+  }
+
   changes = explain.list_changes(original, published)
   Publication { table: published, changes, conflict: repaired.conflict }
 }
 
+// Whether printing a table at these places and reading it back gives the same numbers.
+spec fn reads_back(source: Table, places: decimals.Places) -> Bool {
+  every row in source.rows {
+    every entry in row { entry.to_fixed(places).to_float() == entry }
+  }
+}
+
 // Returns at most `count` changes, with the largest first.
-pub fn Publication.largest_changes(self, count: Size) -> [Change] { @changes.first_items(count) }
+pub fn Publication.largest_changes(self, count: Size) -> [Change] {
+  claim identical(result, @changes[..min(count, @changes.size)])
+
+  @changes.first_items(count)
+}

@@ -30,6 +30,10 @@ fn Goal.least_eigenvalue(self) -> F64 {
   if @needs_margin { margin } else { 0.0 }
 }
 
+spec fn Goal.allows(self, found: Table?) -> Bool {
+  if found is some(rounded) { @locked.allow_repair(@original, rounded) } else { true }
+}
+
 // Returns a valid table near the repaired one whose entries all fit, or none if it finds none. It
 // only lacks the margin if no table that has it was found.
 pub fn near_table(
@@ -39,6 +43,8 @@ pub fn near_table(
   locked: Locks,
   places: Places,
 ) -> Table? {
+  claim if result is some(found) { locked.allow_repair(original, found) }
+
   goal = Goal { original, repaired, trust, locked, places, needs_margin: true }
   if goal.round(repaired.rows) is some(rounded) { return rounded }
   roomiest = room.roomiest(repaired, locked, decimals.step(places))
@@ -50,12 +56,16 @@ pub fn near_table(
 // Heading straight for the roomiest table is the surest way, but it moves every entry, however much
 // it's trusted. So this also heads for the nearest tables that have more and more room.
 fn Goal.search(self, roomiest: Matrix) -> Table? {
+  claim @allows(result)
+
   step = decimals.step(@places)
   var best = @blend_toward(roomiest), last_excess = F64.infinity()
 
   // Rounding typically lowers an eigenvalue by a little over half of this.
   var wanted = F64(roomiest.size).sqrt() * step
   loop {
+    invariant @allows(best)
+
     floor = room.floor_for(roomiest, @trust, @least_eigenvalue(), wanted)
     target = room.nearest_above(floor, @repaired, @trust, @locked) else break
     if @approach(target, roomiest) is some(found) {
@@ -83,12 +93,16 @@ fn Goal.uniform(self) -> Matrix {
 
 // Steering takes longer, so it's only tried if plain rounding costs more than a step.
 fn Goal.approach(self, target: Matrix, roomiest: Matrix) -> Table? {
+  claim @allows(result)
+
   plain = @blend_toward(target)
   if @is_within_a_step(plain) { return plain }
   @nearer(plain, @steer_toward(target, roomiest))
 }
 
 fn Goal.steer_toward(self, target: Matrix, roomiest: Matrix) -> Table? {
+  claim @allows(result)
+
   for share in [0.0625, 0.125, 0.25, 0.375, 0.5, 0.75, 1.0] {
     steered = steering.round(
       blend(@repaired.rows, target, share),
@@ -140,6 +154,8 @@ fn Goal.mean(self, value_at: fn(Int, Int) -> F64) -> F64 {
 // lowers an eigenvalue by at most half a step for each other variable, so that share is enough, and
 // then no entry has moved by more than a step for each variable.
 fn Goal.blend_toward(self, target: Matrix) -> Table? {
+  claim @allows(result)
+
   var share = 0.0
   while share < 1.0 {
     if @round(blend(@repaired.rows, target, share)) is some(rounded) { return rounded }
@@ -155,6 +171,8 @@ fn blend(start: Matrix, end: Matrix, share: F64) -> Matrix {
 
 // Rounds each free entry to the nearest step. Returns none unless that meets the goal.
 fn Goal.round(self, rows: Matrix) -> Table? {
+  claim @allows(result)
+
   nearest = rows.map(row => row.map(entry => decimals.nearest(entry, @places)))
   rounded = @locked.restore(@original, nearest)
   if @needs_margin and not matrices.is_above(rounded.rows, margin) { return none }
