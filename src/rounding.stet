@@ -14,8 +14,9 @@ import ./tables { Table }
 // With no eigenvalue below this, a caller's own Cholesky routine accepts a table.
 const margin = 5e-9
 
-// Each try moves this many times as far as the last.
+// Each try moves this many times as far as the last, but adds at most this share of the whole way.
 const growth = 1.25
+const longest_stride = 0.03
 
 type Goal {
   original: read Table,
@@ -159,7 +160,7 @@ fn Goal.blend_toward(self, target: Matrix) -> Table? {
   var share = 0.0
   while share < 1.0 {
     if @round(blend(@repaired.rows, target, share)) is some(rounded) { return rounded }
-    share = max(growth * share, decimals.step(@places) / 4.0)
+    share = max(min(growth * share, share + longest_stride), decimals.step(@places) / 4.0)
   }
 
   @round(target)

@@ -239,6 +239,12 @@ test "so is an expert table of two hundred variables" {
   expect_margin_within(1.0, samples.expert(edit rng, 200), each(1, 2, 4, 6))
 }
 
+test "so is an expert table of 150 variables at one place, which is the closest call" {
+  set_time_limit(120s)
+  var rng = random.new(each(0..3))
+  expect_margin_within(0.95, samples.expert(edit rng, 150), 1)
+}
+
 test "so is an expert table of a hundred variables, with twenty of them locked" {
   set_time_limit(120s)
   var rng = random.new(1)
