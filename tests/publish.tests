@@ -339,3 +339,25 @@ test "any numbers at all are published rightly, or refused" (
     if locks.is_empty() { expect repair(original, trust, locks, 200) fails _ }
   }
 }
+
+test "tight locks and extreme trust never cause a panic or a wrong table" (
+  seed: u32,
+  places: Places,
+) {
+  var rng = random.new(seed)
+  size = rng.between(3, 7)
+  observations = rng.between(2, 7)
+  truth = samples.with_near_copies(edit rng, size, observations)
+  rounded = labeled(truth.rows.map(row => row.map(entry => entry.round_to(places))))
+  guesses = if rng.chance(0.5) { truth } else { samples.guessed(edit rng, size) }
+  locked_share = [0.0, 0.2, 0.6][rng.below(3)]
+  mixed = samples.mix(rounded, guesses, (_, _) => rng.chance(locked_share))
+  ratio = [1.0, 1e3, 1e10, 1e100, 1e300][rng.below(5)]
+  trust = trusting(List.filled_by(size, _ => ratio.pow(2.0 * rng.float() - 1.0)))
+  published = checked(mixed.table, places, trust, mixed.locks, 200) catch _ {
+    if mixed.locks.is_empty() { expect repair(mixed.table, trust, [], 200) fails _ }
+    return
+  }
+
+  expect has_margin(published.table) or not mixed.locks.is_empty()
+}
