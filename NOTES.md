@@ -42,3 +42,6 @@ None.
   `:not_converged`, and that table isn't returned.
 - A negative zero in my table stays if it's locked, or if the table is published unchanged. Any other
   zero in a published table is positive.
+- Publishing only changes a table to a singular one if it found none with the margin.
+- With locks, publishing returns the nearest table that it found, however far that is.
+- In publishing, `max_rounds` only limits the repair. The search that follows has fixed limits.

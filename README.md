@@ -16,20 +16,25 @@ fn main() {
     [[1.0, 0.8, -0.4, 0.2], [0.8, 1.0, 0.7, 0.1], [-0.4, 0.7, 1.0, 0.3], [0.2, 0.1, 0.3, 1.0]],
   )
 
-  repaired = correlation.repair(
-    guesses,
-    trust: Map.of_pairs([("energy", 4.0), ("labor", 0.5)]),
-    locks: [Pair("steel", "energy")],
-  )
+  trust: Map<Text, F64> = Map.of_pairs([("energy", 4.0), ("labor", 0.5)])
+  locks = [Pair("steel", "energy")]
 
+  repaired = correlation.repair(guesses, trust, locks)
   if repaired.conflict is some(conflict) { Console.print("{conflict}") }
   for change in repaired.largest_changes(3) { Console.print("{change}") }
   for row in repaired.table.rows {
     Console.print(row.map(entry => entry.to_fixed(3).pad_start(7)).join(""))
   }
+
+  // Rounding the repaired table would make it invalid again, so it's published for the report.
+  published = correlation.publish(guesses, 2, trust, locks)
+  Console.print("At two places:")
+  for row in published.table.rows {
+    Console.print(row.map(entry => entry.to_fixed(2).pad_start(7)).join(""))
+  }
 }
 ```
-It prints a combination that no real data could have, the largest changes and the repaired table:
+It prints a combination that no real data could have, the largest changes, the repaired table, and one that's still valid at two places:
 ```text
 0.613 * energy - 0.560 * steel - 0.534 * freight + 0.160 * labor has variance -0.314
 steel and freight: -0.400 -> -0.015
@@ -39,6 +44,11 @@ steel and labor: 0.200 -> 0.096
   0.800  1.000  0.582  0.132
  -0.015  0.582  1.000  0.222
   0.096  0.132  0.222  1.000
+At two places:
+   1.00   0.80  -0.01   0.10
+   0.80   1.00   0.58   0.13
+  -0.01   0.58   1.00   0.22
+   0.10   0.13   0.22   1.00
 ```
 
 ## Calls
@@ -49,10 +59,11 @@ steel and labor: 0.200 -> 0.096
 | `table.is_valid()` | Runs the factoring check. |
 | `find_conflict(table)` | Returns the combination with the most negative variance, as `terms` and a `variance`, or none if the table is valid. |
 | `repair(table, trust, locks, max_rounds)` | Returns the repaired `table`, its `changes` with the largest first, the original's `conflict` and the number of `rounds`. Only the first argument is required. |
+| `publish(table, places, trust, locks, max_rounds)` | Returns a `table` that's valid as printed at 1 to 8 decimal places, its `changes` with the largest first, and the original's `conflict`. The first two arguments are required. |
 
 **Trust** is any number above 0, and 1 by default. The repair minimizes the sum over all pairs of trust(a) × trust(b) × change², so only ratios matter. To make an entry certain, lock it, and don't use an enormous trust.
 
-**Valid** means that Cholesky factoring succeeds once n × 1e-13 is added to the diagonal, for n variables. So a singular table is valid. A repaired table normally has no eigenvalue below 5e-9, so that plain Cholesky accepts it too, but it can be singular if your locks leave little or no room, or if it only just fits in `max_rounds`. Rounding a repaired table can make it invalid again.
+**Valid** means that Cholesky factoring succeeds once n × 1e-13 is added to the diagonal, for n variables. So a singular table is valid. A repaired table normally has no eigenvalue below 5e-9, so that plain Cholesky accepts it too, but it can be singular if your locks leave little or no room, or if it only just fits in `max_rounds`. Rounding a repaired table usually makes it invalid again, so use `publish` for that.
 
 | `repair` fails with | When |
 |-|-|
@@ -82,6 +93,48 @@ The known causes of `:not_converged` are locks that leave almost no room, extrem
 
 Tests hold down the rates that are marked *, on samples of 30 to 400.
 
+## Publishing
+A *step* is one unit in the last place, and an entry *fits* if printing it at those places and reading it back gives the same number. Every entry of a published table fits, and its changes include those that are only rounding.
+
+A valid table that already fits comes back unchanged, even if it's singular. Any other result has the *margin*, which is no eigenvalue below 5e-9, unless your locks leave little or no room. If simply rounding the repair gives a table with the margin, that's the answer. Otherwise it's a near table by the same cost and trust. It needn't be the nearest, but the same input always gives the same one.
+
+| `publish` fails with the first of | When |
+|-|-|
+| `PublishError.places_out_of_range(places)` | The places aren't from 1 to 8. |
+| `RepairError.unknown_label`, `RepairError.invalid_trust` | The trust or the locks have a mistake. |
+| `PublishError.locks_do_not_fit(pairs)` | Those locked entries don't fit. A lock is never rounded. |
+| `RepairError.impossible_locks`, `RepairError.not_converged` | The repair fails. |
+| `PublishError.no_table_found(places)` | There's a repair, but no table was found at those places. One may still exist. This only happens with locks, and more places often help. |
+
+The *typical change* is the root of the mean squared change over all pairs, weighted by trust, and the *excess* is how far a published table's is above the repair's. Without locks, that's at most a step for each variable. bench/publishing.stet measured these, at each of 1, 2, 4, 6 and 8 places. An expert table has each correlation drawn from -0.25, 0, 0.25, 0.5 and 0.75. Times include the repair.
+
+| Without locks | Variables | Tables | Median excess at 2 places, in steps | Worst excess | Slowest |
+|-|-|-|-|-|-|
+| Expert | 12 | 1,000 | 0.13 | 0.37 | 2 ms |
+| Expert | 200 | 5 | 0.53 | 0.64 | 0.6 s |
+| Expert | 1,000 | 1 | 0.68 | 0.69 | 26 s, or 86 s at 1 place |
+| Expert, with trust from 1 to 1,000 | 200 | 5 | 0.59 | 0.63, or 1.03 at 1 place | 0.7 s |
+| Smooth yield curve | 12 | 1,000 | 0.97 | 1.3 | 2 ms |
+| Smooth yield curve | 40 | 100 | 2.1 | 2.5 | 19 ms |
+| Smooth yield curve | 200 | 5 | 5.9 | 7.3 | 0.6 s |
+| Yield curve with errors of up to 0.02 | 40 | 100 | 1.6 | 2.0 | 13 ms |
+
+| Locks in an expert table | Variables | Tables | Median excess at 2 places, in steps | Worst excess | Slowest | No table found |
+|-|-|-|-|-|-|-|
+| 20 variables at 0.5 | 100 | 10 | 0.45 | 0.47 | 0.2 s | 0 |
+| 30% of pairs, from full rank | 12 | 1,000 | 0.10 | 0.31 | 2 ms | 0 |
+| 30% of pairs, from full rank | 40 | 100 | 0.24 | 0.37 | 52 ms | 0 |
+| A published table of 20 | 40 | 100 | 0.24 | 2.7 | 1.2 s | 0 |
+| 20 pairs at 1 | 40 | 100 | 0.01 | 0.05 | 8 ms | 0 |
+| The singular 0.6, 0.8, 0 | 12 | 1,000 | 0.05 | 0.52 | 3 ms | 0 |
+| 20 pairs at a step below 1 | 40 | 100 | 2.7 | 54,000 at 6 places | 0.6 s | 0 |
+| 30% of pairs, from rank 3 | 12 | 124 to 243 | 0.57 | 2,200,000 at 8 places | 0.2 s | 15% at 1 place, 6% at 2, 4% at 4, 3% at 6, 1% at 8 |
+| Each to the next at 0.98 (0.9 at 1 place) | 12 | 100 | 4.3 | 6.2 | 12 ms | 0 |
+| The same | 40 | 100 | 21 | 23 | 0.2 s | all at 1 place, otherwise 0 |
+| The same | 100 | 5 | | 6.9 | 2.7 s | all at 1 or 2 places, otherwise 0 |
+
+So where many locks leave only a few steps of room, a published table can be far from the repair, and it's worth reading its largest changes. At two places, a yield curve with every pair of neighbors locked was published for 20 points but not 30 if the locks were 0.99, for 40 but not 60 at 0.98, and for 100 at 0.95.
+
 ## How far you can rely on it
 **Proved,** for calls that don't panic:
 - `Table` accepts exactly the rows that are described above, allowing 1e-6 for rounding, and keeps their lower half.
@@ -92,9 +145,12 @@ Tests hold down the rates that are marked *, on samples of 30 to 400.
 - The changes list each pair that moved, once, with its true values before and after, and no other pair. The largest is first, and `largest_changes` gives the start of that list.
 - The repair of an invalid table comes with the conflict that `find_conflict` gives. Its terms name your variables, with the heaviest first and positive, and none below 1e-9. That it's a real conflict is only tested.
 - Any lock that's named as impossible is one that you set. That it's at fault is only tested.
+- A published table has your labels and the very same locked entries. Its changes are listed as a repair's are, and it comes with the conflict that `find_conflict` gives for your table.
+- Publishing a table that's valid and fits changes nothing, so neither does publishing a result again at the same places. If the places, the trust or the locks have a mistake, the call fails.
 
 **Checked on every call:**
-- The table that's returned has passed the factoring check. It's proved that no path skips that check. That the check itself is right is only tested, against exact arithmetic for up to 9 variables, and known eigenvalues for up to 60.
+- A repaired or published table has passed the factoring check. It's proved that no path skips that check. That the check itself is right is only tested, against exact arithmetic for up to 9 variables, and known eigenvalues for up to 60.
+- Each entry of a published table is printed and read back as the same number. It's proved that no path skips that check.
 - A repair's distance from your table, which is the root of the sum that it minimizes, is within 0.03% of a lower bound for all tables that keep your locks and have no negative eigenvalue. For a small repair, that's 0.03% of the distance of a change of 1 to the most trusted pair. So this says little about pairs with far less trust than that one, and rounding blunts it if one variable has over 1e5 times the trust of any other. Around nearly singular locks the bound is partly an estimate. This check, and that no path skips it, are only tested.
 
 **Only tested:**
@@ -106,4 +162,6 @@ Tests hold down the rates that are marked *, on samples of 30 to 400.
   - that method's distance, to 0.1% or better and for up to 20 variables, where the locks leave little or no room. That covers singular blocks that overlap, tight rings, a locked repaired table, scattered locks, and near copies beside unrelated variables with far more trust. Single entries there have been seen to differ by about 0.01, and by 0.1 at a trust ratio of 1,000.
 - That the conflict has the negative variance that it says, that it's still negative as printed, that no combination has a lower one, and that the squares of its weights add up to 1.
 - That the locks that are named as impossible can't hold together, even without the others. The independent method judges that, for up to 9 variables.
+- That publishing always finds a table with the margin if there are no locks, within a step for each variable, and within one step for expert tables. That it finds one if scattered locks leave two steps of room is tested for up to 9 variables.
+- That a published table is the simply rounded one where that will do, gains no negative zero, and is unchanged at more places. So is which failure comes first, and which locks it names.
 - That no input causes a panic.

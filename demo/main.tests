@@ -13,5 +13,10 @@ test "the demo prints what the README shows" {
     "  0.800  1.000  0.582  0.132",
     " -0.015  0.582  1.000  0.222",
     "  0.096  0.132  0.222  1.000",
+    "At two places:",
+    "   1.00   0.80  -0.01   0.10",
+    "   0.80   1.00   0.58   0.13",
+    "  -0.01   0.58   1.00   0.22",
+    "   0.10   0.13   0.22   1.00",
   ]
 }
