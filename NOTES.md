@@ -1,7 +1,9 @@
 # Notes
 
 ## Open questions about the spec
-None.
+- Should publishing refuse a table that's far from the repair? The ticket only bounds the excess
+  without locks. With them we return the nearest table that was found, however far that is. Where
+  many locks leave only a few steps of room, entries have moved by up to 0.5.
 
 ## Rules that must always hold
 1. The table that I get back is exactly symmetric, with ones on its diagonal, and has my labels.
@@ -43,5 +45,4 @@ None.
 - A negative zero in my table stays if it's locked, or if the table is published unchanged. Any other
   zero in a published table is positive.
 - Publishing only changes a table to a singular one if it found none with the margin.
-- With locks, publishing returns the nearest table that it found, however far that is.
 - In publishing, `max_rounds` only limits the repair. The search that follows has fixed limits.
