@@ -1,15 +1,15 @@
 # Notes
 
 ## Open questions about the spec
-- Should publishing refuse a table that's far from the repair? The ticket only bounds the excess
-  without locks. With them we return the nearest table that was found, however far that is. Where
-  many locks leave only a few steps of room, entries have moved by up to 0.5.
+- What should happen to a correlation below the cutoff if the locks don't allow zero? Two locks at
+  0.72 need a third entry of at least 0.037. Rule 8 comes first, so with a cutoff of 0.05 we publish
+  0.05. The other choice is to fail with `no_table_found`.
 
 ## Rules that must always hold
 1. The table that I get back is exactly symmetric, with ones on its diagonal, and has my labels.
 2. An entry that I locked is untouched.
 3. If my table is already valid, a repair gives it back unchanged. So does publishing, if all of its
-   entries fit the places.
+   entries fit the places and the cutoff has none to set to zero.
 4. I'm only told that a repair worked if the table that I get has passed the factoring check.
 5. No valid table that keeps my locks is noticeably nearer to mine than its repair is.
 6. The explanation is true: the changes are the ones that were made, largest first, and the
@@ -17,7 +17,10 @@
 7. I'm only told that my locks are impossible if they are.
 8. A published table, printed at its places and read back, is the very same table, and passes the
    factoring check.
-9. Publishing it again, at the same or more places, changes nothing.
+9. Publishing it again, at the same or more places, changes nothing. That's with the same locks and
+   cutoff, or with no cutoff.
+10. Each correlation in a published table is zero, is locked, or is at least the cutoff in size.
+11. With a cutoff of 0, every answer is the one that publishing gave before it had a cutoff.
 
 ## Other rules
 - A table is noticeably nearer if it saves over 0.1% of the distance (the root of the cost), and of
@@ -42,7 +45,9 @@
   That can take up to `max_rounds` more rounds, which `rounds` doesn't count.
 - If a valid table is found but can't be shown to be near enough, the repair ends in
   `:not_converged`, and that table isn't returned.
-- A negative zero in my table stays if it's locked, or if the table is published unchanged. Any other
-  zero in a published table is positive.
-- Publishing only changes a table to a singular one if it found none with the margin.
+- A negative zero in my table stays if it's locked, or if the table is published unchanged with a
+  cutoff of 0. Any other zero in a published table is positive. Losing that sign isn't a change.
+- Publishing only changes a table to a singular one if it found none with the margin. The cutoff's
+  zeros come first, so an entry isn't raised to the cutoff just to gain the margin.
+- A table that's far from the repair under tight locks is published, and not refused.
 - In publishing, `max_rounds` only limits the repair. The search that follows has fixed limits.
