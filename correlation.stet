@@ -2,6 +2,7 @@
 
 pub module
 
+import ./src/blanking
 import ./src/decimals
 import ./src/explain
 import ./src/failures
@@ -148,19 +149,22 @@ pub data Publication {
 }
 
 // Returns a valid table near the original that can be printed at 1 to 8 decimal places, and read
-// back, without changing. The other arguments are those of `repair`.
+// back, without changing. A correlation that would be published with a size below `cutoff` is zero
+// instead, unless it's locked. The other arguments are those of `repair`.
 pub fn publish(
   original: Table,
   places: Int,
   trust: Map<Text, F64> = Map(),
   locks: [Pair] = [],
   max_rounds: Size = 10_000,
+  cutoff: F64 = 0.0,
 ) -> Publication fails PublishError | RepairError {
   claim if succeeds {
     result.table.is_valid() and result.table.labels == original.labels
   }
 
   claim if succeeds { 1 <= places <= 8 and reads_back(result.table, places) }
+  claim if succeeds { meets_cutoff(result.table, locks, cutoff) }
 
   claim if succeeds {
     every pair in locks {
@@ -183,28 +187,43 @@ pub fn publish(
     original.labels.has(label) and weight.is_finite() and weight > 0.0
   }
 
-  spec is_well_formed = 1 <= places <= 8 and is_trust_usable and every pair in locks {
-    original.labels.has(pair.first) and original.labels.has(pair.second)
-  }
+  spec is_well_formed = 1 <= places <= 8
+    and 0.0 <= cutoff < 1.0
+    and is_trust_usable
+    and every pair in locks {
+      original.labels.has(pair.first) and original.labels.has(pair.second)
+    }
 
   claim if not is_well_formed { fails }
 
-  // With the first two claims, this means that publishing a result again changes nothing.
-  claim if is_well_formed and original.is_valid() and reads_back(original, places) {
+  spec is_ready =
+    original.is_valid() and reads_back(original, places) and meets_cutoff(original, locks, cutoff)
+
+  // With the first three claims, this means that publishing a result again changes nothing.
+  claim if is_well_formed and is_ready {
     succeeds and identical(result.table, original) and result.changes.is_empty()
   }
 
   if decimals.Places.of(places) is none { fail PublishError.places_out_of_range(places) }
+  if blanking.Cutoff.of(cutoff) is none { fail PublishError.cutoff_out_of_range(cutoff) }
   weights = trust_by_position(original, trust)
   locked = locking.Locks(locks_by_position(original, locks))
   unfit = decimals.unfit_locks(original, locked, places)
   if not unfit.is_empty() { fail PublishError.locks_do_not_fit(unfit) }
-  if original.is_valid() and decimals.all_fit(original, places) {
+  needs_no_rounding = original.is_valid() and decimals.all_fit(original, places)
+  if needs_no_rounding and blanking.has_none_small(original, locked, cutoff) {
     return Publication { table: original, changes: [], conflict: none }
   }
 
   repaired = repair(original, trust, locks, max_rounds)
-  published = rounding.near_table(original, repaired.table, weights, locked, places)
+  plain = if needs_no_rounding {
+    original
+  } else {
+    rounding.near_table(original, repaired.table, weights, locked, places)
+      else fail PublishError.no_table_found(places)
+  }
+
+  published = rounding.without_small(original, plain, weights, locked, places, cutoff)
     else fail PublishError.no_table_found(places)
   if not decimals.all_fit(published, places) {
     panic("every entry is rounded, or a lock that fits")
@@ -218,6 +237,21 @@ pub fn publish(
 spec fn reads_back(source: Table, places: decimals.Places) -> Bool {
   every row in source.rows {
     every entry in row { entry.to_fixed(places).to_float() == entry }
+  }
+}
+
+// Whether each correlation is a zero that isn't negative, is locked, or is at least the cutoff in
+// size.
+spec fn meets_cutoff(source: Table, locks: [Pair], cutoff: F64) -> Bool {
+  every i, first in source.labels {
+    every j, second in source.labels {
+      identical(source.rows[i][j], 0.0)
+        or not (source.rows[i][j].abs() < cutoff)
+        or any lock in locks {
+          (lock.first == first and lock.second == second)
+            or (lock.first == second and lock.second == first)
+        }
+    }
   }
 }
 

@@ -30,6 +30,7 @@ pub type PublishError =
   | locks_do_not_fit(List<Pair>)
   // Holds the places. The locks can hold, and a table may even exist at these places.
   | no_table_found(Int)
+  | cutoff_out_of_range(F64)
 
 pub PublishError is Shown {
   fn text(self) -> Text {
@@ -39,6 +40,7 @@ pub PublishError is Shown {
         "these locks have too many decimal places: {pairs.map(pair => "{pair}").join("; ")}"
       :no_table_found(places) =>
         "no valid table was found at {places.with_noun("decimal place", "decimal places")}"
+      :cutoff_out_of_range(cutoff) => "a cutoff has to be at least 0 and below 1, not {cutoff}"
     }
   }
 }

@@ -3,6 +3,7 @@
 // A repaired table is at the very edge of the valid ones, so rounding usually tips it out. It's
 // moved inward first, by as little as will do.
 
+import ./blanking { Cutoff }
 import ./decimals { Places }
 import ./locks { Locks }
 import ./matrices { Matrix }
@@ -25,6 +26,7 @@ type Goal {
   locked: read Locks,
   places: Places,
   needs_margin: Bool,
+  cutoff: Cutoff = 0.0,
 }
 
 fn Goal.least_eigenvalue(self) -> F64 {
@@ -52,6 +54,34 @@ pub fn near_table(
   if matrices.is_above(roomiest, margin) and goal.search(roomiest) is some(found) { return found }
   lesser = Goal { ..goal, needs_margin: false }
   lesser.round(repaired.rows) else lesser.search(roomiest)
+}
+
+// Takes the table that would be published with no cutoff, and sets its small entries to zero. That
+// can tip it out of the valid ones again, and then the other entries have to make room.
+pub fn without_small(
+  original: Table,
+  plain: Table,
+  trust: [F64],
+  locked: Locks,
+  places: Places,
+  cutoff: Cutoff,
+) -> Table? {
+  proved require locked.allow_repair(original, plain)
+  claim if result is some(found) { locked.allow_repair(original, found) }
+
+  if blanking.has_none_small(plain, locked, cutoff) { return plain }
+  blanked = blanking.blank(plain, locked, cutoff)
+
+  // A singular table needs no margin if it has only lost the sign of a zero.
+  if blanked.rows == plain.rows and blanked.is_valid() { return blanked }
+  goal = Goal { original, repaired: blanked, trust, locked, places, needs_margin: true, cutoff }
+  if goal.round(blanked.rows) is some(rounded) { return rounded }
+  roomiest = room.roomiest(plain, locked, decimals.step(places))
+  if matrices.is_above(roomiest, margin) and goal.blend_toward(roomiest) is some(found) {
+    return found
+  }
+
+  Goal { ..goal, needs_margin: false }.blend_toward(roomiest)
 }
 
 // Heading straight for the roomiest table is the surest way, but it moves every entry, however much
@@ -170,11 +200,12 @@ fn blend(start: Matrix, end: Matrix, share: F64) -> Matrix {
   matrices.build(start.size, (i, j) => start[i][j] + share * (end[i][j] - start[i][j]))
 }
 
-// Rounds each free entry to the nearest step. Returns none unless that meets the goal.
+// Rounds each free entry to the nearest step that the cutoff allows. Returns none unless that meets
+// the goal.
 fn Goal.round(self, rows: Matrix) -> Table? {
   claim @allows(result)
 
-  nearest = rows.map(row => row.map(entry => decimals.nearest(entry, @places)))
+  nearest = rows.map(row => row.map(entry => blanking.nearest(entry, @places, @cutoff)))
   rounded = @locked.restore(@original, nearest)
   if @needs_margin and not matrices.is_above(rounded.rows, margin) { return none }
   if rounded.is_valid() { rounded } else { none }

@@ -5,23 +5,29 @@ import /src/matrices
 import /src/reference
 import /src/samples { labeled, triangle }
 
-fn trusting(weights: [F64]) -> Map<Text, F64> {
+pub fn trusting(weights: [F64]) -> Map<Text, F64> {
   Map.of_pairs(List.filled_by(weights.size, i => ("v{i}", weights[i])))
 }
 
-fn pairs_at(cells: [(Int, Int)]) -> List<Pair> { cells.map(((i, j)) => Pair("v{i}", "v{j}")) }
+pub fn pairs_at(cells: [(Int, Int)]) -> List<Pair> { cells.map(((i, j)) => Pair("v{i}", "v{j}")) }
 
-fn has_margin(source: Table) -> Bool { reference.is_above(source.rows, 5e-9) }
+pub fn has_margin(source: Table) -> Bool { reference.is_above(source.rows, 5e-9) }
+
+pub fn has_lock(source: Table, locks: [Pair], i: Int, j: Int) -> Bool {
+  (first, second) = (source.labels[i], source.labels[j])
+  locks.has(Pair(first, second)) or locks.has(Pair(second, first))
+}
 
 // Publishes a table, and tests the rules that hold for every result.
-fn checked(
+pub fn checked(
   original: Table,
   places: Int,
   trust: Map<Text, F64> = Map(),
   locks: [Pair] = [],
   max_rounds: Size = 10_000,
+  cutoff: F64 = 0.0,
 ) -> Publication {
-  published = publish(original, places, trust, locks, max_rounds)
+  published = publish(original, places, trust, locks, max_rounds, cutoff)
   rows = published.table.rows
   expect published.table.labels == original.labels
   expect published.table.is_valid() and reference.is_above(rows, -2e-13 * F64(rows.size))
@@ -30,6 +36,7 @@ fn checked(
     for j, entry in row {
       expect entry.to_fixed(places).to_float() == entry
       expect entry != 0.0 or entry.bits() == 0 or entry.bits() == original.rows[i][j].bits()
+      expect entry.bits() == 0 or entry.abs() >= cutoff or has_lock(original, locks, i, j)
     }
   }
 
@@ -40,6 +47,8 @@ fn checked(
   for more in [places, min(places + 3, 8)] {
     again = publish(published.table, more, trust, locks)
     expect again.table.rows == rows and again.changes.is_empty()
+    with_cutoff = publish(published.table, more, trust, locks, cutoff: cutoff)
+    expect with_cutoff.table.rows == rows and with_cutoff.changes.is_empty()
   }
 
   expect_true_changes(original, published)
@@ -118,7 +127,7 @@ test "a failure to publish gives the places" {
   expect "{PublishError.no_table_found(1)}" == "no valid table was found at 1 decimal place"
 }
 
-fn cost(original: Table, changed: Table, weights: [F64]) -> F64 {
+pub fn cost(original: Table, changed: Table, weights: [F64]) -> F64 {
   var total = 0.0
   for i, row in changed.rows {
     for j in 0..i {
@@ -130,7 +139,7 @@ fn cost(original: Table, changed: Table, weights: [F64]) -> F64 {
 }
 
 // By how many steps a published table's typical change exceeds the repair's.
-fn excess(
+pub fn excess(
   original: Table,
   published: Table,
   places: Int,

@@ -1,0 +1,48 @@
+// Correlations that are too small to publish.
+
+import ./decimals { Places }
+import ./locks { Locks }
+import ./matrices
+import ./tables { Table }
+
+pub type Cutoff = F64 where 0.0 <= it < 1.0
+
+// Whether a table has nothing to set to zero. A negative zero counts, since it's printed with its
+// sign.
+pub fn has_none_small(source: Table, locked: Locks, cutoff: Cutoff) -> Bool {
+  for i, row in source.rows {
+    for j, entry in row {
+      if entry.abs() < cutoff and entry.bits() != 0 and not locked.requires(i, j) { return false }
+    }
+  }
+
+  true
+}
+
+// Sets each free entry that's below the cutoff to zero. The result may not be valid.
+pub fn blank(source: Table, locked: Locks, cutoff: Cutoff) -> Table {
+  rows = matrices.build(source.rows.size, (i, j) => {
+    entry = source.rows[i][j]
+    if entry.abs() < cutoff and not locked.requires(i, j) { 0.0 } else { entry }
+  })
+
+  tables.from_lower_half(source.labels, rows)
+}
+
+// The nearest number that fits, and is either zero or at least the cutoff in size.
+pub fn nearest(entry: F64, places: Places, cutoff: Cutoff) -> F64 {
+  rounded = decimals.nearest(entry, places)
+  if not (rounded.abs() < cutoff) { return rounded }
+  least = least_size(places, cutoff)
+  if entry.abs() > least / 2.0 { least.copysign(entry) } else { 0.0 }
+}
+
+// The cutoff, rounded up to fit the places.
+fn least_size(places: Places, cutoff: Cutoff) -> F64 {
+  rounded = decimals.nearest(cutoff, places)
+  if rounded >= cutoff {
+    rounded
+  } else {
+    decimals.nearest(rounded + decimals.step(places), places)
+  }
+}

@@ -1,0 +1,149 @@
+import correlation { Pair, PublishError, Table, publish }
+import random
+import /src/decimals { Places }
+import /src/matrices
+import /src/samples { labeled, triangle }
+import ./publish as publishing { checked, has_lock, has_margin, pairs_at, trusting }
+
+test "a small correlation is published as a zero that isn't negative" {
+  original = triangle(0.314, -0.032, 0.268)
+  published = checked(original, 2, cutoff: 0.05)
+  expect published.table.rows == triangle(0.31, 0.0, 0.27).rows
+  expect published.table.rows[0][2].bits() == 0
+  expect published.changes.size == 3 and published.conflict is none
+  first = published.changes[0]
+  expect first.pair == Pair("v0", "v2") and first.before == -0.032 and first.after == 0.0
+  expect checked(original, 2, cutoff: 0.5).table.rows == triangle(0.0, 0.0, 0.0).rows
+}
+
+test "a cutoff of 0, or none, keeps a small correlation" {
+  original = triangle(0.314, -0.032, 0.268)
+  kept = triangle(0.31, -0.03, 0.27).rows
+  expect publish(original, 2).table.rows == kept
+  expect checked(original, 2, cutoff: each(0.0, -0.0)).table.rows == kept
+}
+
+test "the rounded value counts, and one that's exactly at the cutoff stays" {
+  original = triangle(0.046, -0.05, 0.044)
+  published = checked(original, 2, cutoff: 0.05)
+  expect published.table.rows == triangle(0.05, -0.05, 0.0).rows and published.changes.size == 2
+  expect checked(original, 3, cutoff: 0.05).table.rows == triangle(0.0, -0.05, 0.0).rows
+  expect checked(original, 2, cutoff: 0.051).table.rows == triangle(0.0, 0.0, 0.0).rows
+}
+
+test "a valid table that fits loses its small correlations, unless they're locked" {
+  original = triangle(0.4, 0.02, 0.3)
+  published = checked(original, 2, cutoff: 0.05)
+  expect published.table.rows == triangle(0.4, 0.0, 0.3).rows
+  expect published.changes.size == 1 and published.conflict is none
+  locks = pairs_at([each((0, 2), (2, 0))])
+  expect checked(original, 2, locks: locks, cutoff: 0.05).changes.is_empty()
+}
+
+test "a valid table with nothing to set to zero is unchanged, even if it's singular or empty" {
+  original = each(triangle(0.5, 0.5, -0.5), triangle(0.6, 0.8, 0.0), labeled([[1.0]]), labeled([]))
+  expect checked(original, 2, cutoff: 0.05).changes.is_empty()
+}
+
+test "a negative zero loses its sign unless it's locked, and nothing else moves" {
+  singular = triangle(0.6, 0.8, -0.0)
+  published = checked(singular, 2, cutoff: 0.05)
+  expect published.changes.is_empty() and published.table.rows[1][2].bits() == 0
+  expect checked(singular, 2, locks: pairs_at([(1, 2)]), cutoff: 0.05).table.rows[1][2].bits() != 0
+}
+
+test "an invalid table is repaired as well, and keeps its conflict" {
+  original = labeled([
+    [1.0, 0.9, 0.9, 0.02],
+    [0.9, 1.0, -0.9, 0.02],
+    [0.9, -0.9, 1.0, 0.02],
+    [0.02, 0.02, 0.02, 1.0],
+  ])
+
+  published = checked(original, 2, locks: pairs_at([(0, 1), (0, 2)]), cutoff: 0.05)
+  expect published.table.rows
+    == [[1.0, 0.9, 0.9, 0.0], [0.9, 1.0, 0.63, 0.0], [0.9, 0.63, 1.0, 0.0], [0.0, 0.0, 0.0, 1.0]]
+
+  expect published.changes.size == 4 and published.changes[0].pair == Pair("v1", "v2")
+  expect published.conflict is not none
+}
+
+test "publishing a result again changes nothing, with the same cutoff or none" {
+  published = publish(triangle(0.314, -0.032, 0.268), 2, cutoff: 0.05).table
+  again = publish(published, each(2, 5), cutoff: each(0.05, 0.0))
+  expect again.table.rows == published.rows and again.changes.is_empty()
+}
+
+test "a cutoff that's out of range fails after the places, and before all else" {
+  cutoff = each(-0.01, 1.0, F64.infinity(), F64.nan())
+  original = each(labeled([]), triangle(0.905, 0.9, -0.9))
+  trust = trusting([0.0][..each(0, 1)])
+  locks = pairs_at([(0, 1), (0, 7)][..each(0, 1, 2)])
+  expect publish(original, 9, trust, locks, cutoff: cutoff) fails PublishError.places_out_of_range(
+    9
+  )
+  _ = publish(
+    original,
+    2,
+    trust,
+    locks,
+    cutoff: cutoff,
+  ) catch PublishError.cutoff_out_of_range(given) {
+    expect given.bits() == cutoff.bits()
+    return
+  }
+
+  panic("the cutoff was accepted")
+}
+
+expect "{PublishError.cutoff_out_of_range(-0.01)}"
+  == "a cutoff has to be at least 0 and below 1, not -0.01"
+
+test "other entries make room if a zero would leave the table invalid or singular" {
+  original = each(triangle(0.72, 0.72, 0.04), triangle(0.6, 0.8, 0.02), triangle(1.0, 0.02, 0.02))
+  published = checked(original, 2, cutoff: 0.05)
+  expect has_margin(published.table) and published.table.rows[1][2] == 0.0
+  expect published.changes.all(change => change.amount() < 0.041)
+}
+
+// What a user would do by hand.
+fn blanked(plain: Table, locks: [Pair], cutoff: F64) -> Table {
+  labeled(matrices.build(plain.rows.size, (i, j) => {
+    is_kept = plain.rows[i][j].abs() >= cutoff or has_lock(plain, locks, i, j)
+    if is_kept { plain.rows[i][j] } else { 0.0 }
+  }))
+}
+
+// Whether each entry that's zero in the first table is zero in the second too.
+fn keeps_zeros(by_hand: Table, published: Table) -> Bool {
+  for i, row in by_hand.rows {
+    for j, entry in row {
+      if entry == 0.0 and published.rows[i][j] != 0.0 { return false }
+    }
+  }
+
+  true
+}
+
+test "with no locks, there's always a table with the margin, and every small entry is zero" (
+  seed: u32,
+  places: Places,
+) {
+  var rng = random.new(seed)
+  size = rng.between(2, 12)
+  ratio = F64(1e9).pow(rng.float())
+  trust = trusting(List.filled_by(size, _ => ratio.pow(rng.float())))
+  cutoff = rng.float().powi(2)
+  for original in [
+    samples.guessed(edit rng, size),
+    samples.measured(edit rng, size, 2),
+    samples.curve(size, rng.float()),
+  ] {
+    // A valid table's repair takes no rounds.
+    max_rounds = if original.is_valid() { 0 } else { 10_000 }
+    published = checked(original, places, trust, [], max_rounds, cutoff).table
+    by_hand = blanked(publish(original, places, trust).table, [], cutoff)
+    expect has_margin(published) and keeps_zeros(by_hand, published)
+    expect published.rows == by_hand.rows or not has_margin(by_hand)
+  }
+}
