@@ -1,5 +1,5 @@
-// Measures publishing on drawn tables. Its arguments are the kind of table, the number of variables
-// and the number of tables.
+// Measures publishing on drawn tables. Its arguments are the kind of table, the number of
+// variables, the number of tables and optionally a cutoff.
 
 import correlation { Pair, PublishError, Table }
 import math
@@ -9,7 +9,7 @@ data Usage {}
 
 Usage is Shown {
   fn text(self) -> Text {
-    "give one of {Kind.all}, the number of variables and the number of tables"
+    "give one of {Kind.all}, the number of variables, the number of tables and any cutoff"
   }
 }
 
@@ -139,8 +139,9 @@ fn has_margin(published: Table) -> Bool {
   table_of(published.rows.size, (i, j) => published.rows[i][j] / (1.0 - 5e-9)).is_valid()
 }
 
-// Tables that have no repair are left out.
-fn measure(kind: Kind, size: Size, count: Size, places: Int) {
+// Tables that have no repair are left out. The excess is in steps, or in cutoffs if there is one.
+fn measure(kind: Kind, size: Size, count: Size, places: Int, cutoff: F64) {
+  unit = if cutoff > 0.0 { cutoff } else { F64(0.1).powi(places) }
   var excesses = List<F64>(), failures = 0, singular = 0, slowest = 0s
   for seed in 0..count {
     sample = draw(kind, size, places, seed)
@@ -148,7 +149,11 @@ fn measure(kind: Kind, size: Size, count: Size, places: Int) {
     repaired = correlation.repair(sample.table, trust, sample.locks) catch _ { continue }
     start = Clock.monotonic()
     published = correlation.publish(
-      sample.table, places, trust, sample.locks,
+      sample.table,
+      places,
+      trust,
+      sample.locks,
+      cutoff: cutoff,
     ) catch PublishError.no_table_found(_) {
       slowest = max(slowest, Clock.monotonic() - start)
       failures += 1
@@ -157,7 +162,7 @@ fn measure(kind: Kind, size: Size, count: Size, places: Int) {
 
     slowest = max(slowest, Clock.monotonic() - start)
     excess = sample.typical_change(published.table) - sample.typical_change(repaired.table)
-    excesses.push(excess * F64(10).powi(places))
+    excesses.push(excess / unit)
     if not has_margin(published.table) { singular += 1 }
   }
 
@@ -175,7 +180,16 @@ fn parse_size(argument: Str) -> Size {
 }
 
 fn main() {
-  [name, size, count] = Env.args() else fail Usage {}
+  arguments = Env.args()
+  [name, size, count] = arguments.first_items(3) else fail Usage {}
+  cutoff = match arguments[3..] {
+    [] => 0.0
+    [given] => given.to_float() else fail Usage {}
+    else => fail Usage {}
+  }
+
   kind = Kind.from_name(name) else fail Usage {}
-  for places in [1, 2, 4, 6, 8] { measure(kind, parse_size(size), parse_size(count), places) }
+  for places in [1, 2, 4, 6, 8] {
+    measure(kind, parse_size(size), parse_size(count), places, cutoff)
+  }
 }
