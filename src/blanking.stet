@@ -2,7 +2,7 @@
 
 import ./decimals { Places }
 import ./locks { Locks }
-import ./matrices
+import ./matrices { Matrix }
 import ./tables { Table }
 
 pub type Cutoff = F64 where 0.0 <= it < 1.0
@@ -27,6 +27,18 @@ pub fn blank(source: Table, locked: Locks, cutoff: Cutoff) -> Table {
   })
 
   tables.from_lower_half(source.labels, rows)
+}
+
+// These locks, and one more on each entry whose size is below the limit.
+pub fn with_cells_below(locked: Locks, rows: Matrix, limit: F64) -> Locks {
+  var cells = locked.cells.keys()
+  for i, row in rows {
+    for j, entry in row[..i] {
+      if entry.abs() < limit { cells.push((i, j)) }
+    }
+  }
+
+  Locks(cells)
 }
 
 // The nearest number that fits, and is either zero or at least the cutoff in size.

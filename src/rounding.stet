@@ -8,6 +8,7 @@ import ./decimals { Places }
 import ./locks { Locks }
 import ./matrices { Matrix }
 import ./projection
+import ./reshaping { Reshaping }
 import ./room
 import ./steering
 import ./tables { Table }
@@ -18,6 +19,11 @@ const margin = 5e-9
 // Each try moves this many times as far as the last, but adds at most this share of the whole way.
 const growth = 1.25
 const longest_stride = 0.03
+
+// Making room for a cutoff's zeros takes at most this many stages, and each asks for this many
+// times as much room as the last.
+const most_stages = 12
+const room_growth = 1.5
 
 type Goal {
   original: read Table,
@@ -77,11 +83,37 @@ pub fn without_small(
   goal = Goal { original, repaired: blanked, trust, locked, places, needs_margin: true, cutoff }
   if goal.round(blanked.rows) is some(rounded) { return rounded }
   roomiest = room.roomiest(plain, locked, decimals.step(places))
-  if matrices.is_above(roomiest, margin) and goal.blend_toward(roomiest) is some(found) {
+  if matrices.is_above(roomiest, margin) and goal.make_room(roomiest) is some(found) {
     return found
   }
 
-  Goal { ..goal, needs_margin: false }.blend_toward(roomiest)
+  lesser = Goal { ..goal, needs_margin: false }
+  lesser.round(blanked.rows) else lesser.make_room(roomiest)
+}
+
+// With no locks, blending ends at the identity, so this can't fail.
+fn Goal.make_room(self, roomiest: Matrix) -> Table? {
+  claim @allows(result)
+
+  @reshape(roomiest) else @blend_toward(roomiest)
+}
+
+fn Goal.reshape(self, roomiest: Matrix) -> Table? {
+  claim @allows(result)
+
+  held = blanking.with_cells_below(@locked, @repaired.rows, @cutoff)
+  var shape = Reshaping(@repaired.rows, roomiest, @trust, held, @places, @cutoff)
+
+  // The room has to cover the errors of rounding, and what the rounds haven't settled.
+  var wanted = max(F64(roomiest.size).sqrt() * decimals.step(@places) / 4.0, @cutoff / 50.0)
+  for _ in 0..most_stages {
+    shape.advance(room.floor_for(roomiest, @trust, @least_eigenvalue(), wanted))
+    found = @round(shape.allowed) else @round(shape.steered(@least_eigenvalue()))
+    if found is not none { return found }
+    wanted *= room_growth
+  }
+
+  none
 }
 
 // Heading straight for the roomiest table is the surest way, but it moves every entry, however much

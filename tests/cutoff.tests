@@ -3,7 +3,7 @@ import random
 import /src/decimals { Places }
 import /src/matrices
 import /src/samples { labeled, triangle }
-import ./publish as publishing { checked, has_lock, has_margin, pairs_at, trusting }
+import ./publish as publishing { checked, excess, has_lock, has_margin, pairs_at, trusting }
 
 test "a small correlation is published as a zero that isn't negative" {
   original = triangle(0.314, -0.032, 0.268)
@@ -146,4 +146,65 @@ test "with no locks, there's always a table with the margin, and every small ent
     expect has_margin(published) and keeps_zeros(by_hand, published)
     expect published.rows == by_hand.rows or not has_margin(by_hand)
   }
+}
+
+// Tests that the zeros are kept with the margin, and that making room for them adds at most this
+// share of the cutoff to the typical change.
+fn expect_room_within(share: F64, original: Table, places: Int, cutoff: F64, locks: [Pair] = []) {
+  published = checked(original, places, locks: locks, cutoff: cutoff).table
+  by_hand = blanked(publish(original, places, locks: locks).table, locks, cutoff)
+  expect has_margin(published) and keeps_zeros(by_hand, published)
+  weights = original.rows.map(_ => 1.0)
+  steps = excess(original, published, places, weights, locks)
+    - excess(original, by_hand, places, weights, locks)
+  expect steps * F64(0.1).powi(places) <= share * cutoff
+}
+
+test "an expert table stays about as near as one that's blanked by hand" {
+  set_time_limit(120s)
+  (places, cutoff) = each((1, 0.2), (2, 0.05), (2, 0.2), (4, 0.1), (8, 0.05))
+  var rng = random.new(1)
+  for _ in 0..30 {
+    expect_room_within(0.2, samples.expert(edit rng, 12), places, cutoff)
+  }
+
+  expect_room_within(0.2, samples.expert(edit rng, 60), places, cutoff)
+}
+
+test "so does a yield curve whose ends are barely related" {
+  set_time_limit(120s)
+  expect_room_within(0.5, samples.curve(40, 0.02), each(2, 6), each(0.05, 0.2))
+}
+
+test "so does a table that adds variables to a locked published one" {
+  set_time_limit(120s)
+  places = each(2, 4)
+  var rng = random.new(1)
+  for _ in 0..20 {
+    earlier = publish(samples.expert(edit rng, 8), places, cutoff: 0.05).table
+    mixed = samples.mix(earlier, samples.expert(edit rng, 12), (i, _) => i < 8)
+    expect_room_within(0.2, mixed.table, places, 0.05, mixed.locks)
+  }
+}
+
+test "the room for a zero comes from the variable with less trust" {
+  (trusted, other) = each((1, 2), (2, 1))
+  trust = Map.of_pairs([("v{trusted}", 1000.0)])
+  rows = checked(triangle(0.8, 0.8, 0.29), 2, trust, cutoff: 0.3).table.rows
+
+  // Steering may move any entry by a step, whatever its trust.
+  expect 0.79 <= rows[0][trusted] <= 0.8 and 0.59 <= rows[0][other] <= 0.61 and rows[1][2] == 0.0
+}
+
+test "an unrelated pair isn't moved to make room for a zero" {
+  original = labeled([
+    [1.0, 0.8, 0.8, 0.0, 0.0],
+    [0.8, 1.0, 0.29, 0.0, 0.0],
+    [0.8, 0.29, 1.0, 0.0, 0.0],
+    [0.0, 0.0, 0.0, 1.0, 0.9],
+    [0.0, 0.0, 0.0, 0.9, 1.0],
+  ])
+
+  rows = checked(original, 2, cutoff: 0.3).table.rows
+  expect rows[0] == [1.0, 0.7, 0.7, 0.0, 0.0] and rows[3][4] == 0.9
 }
