@@ -121,3 +121,15 @@ pub fn Reshaping.steered(self, least: F64) -> Matrix {
 
   steering.round(rows, @roomiest, fixed, @places, least)
 }
+
+// Lets go of the zeros that are under most pressure, among those whose variables are related
+// through the locks. Returns the entries that are still held, or none if there's no such zero.
+pub fn Reshaping.held_after_release(self, locked: Locks) -> Locks? {
+  suspects = @held.cells.keys().filter(((i, j)) => {
+    not locked.requires(i, j) and decimals.nearest(@roomiest[i][j], @places) != 0.0
+  })
+
+  most = try suspects.map(((i, j)) => @pressure[i][j].abs()).max()
+  released = Set.of(suspects.filter(((i, j)) => @pressure[i][j].abs() >= most / 2.0))
+  Locks(@held.cells.difference(released).keys())
+}

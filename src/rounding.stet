@@ -25,6 +25,9 @@ const longest_stride = 0.03
 const most_stages = 12
 const room_growth = 1.5
 
+// How many sets of zeros are tried, where the locks don't allow them all.
+const most_tries = 8
+
 type Goal {
   original: read Table,
   repaired: read Table,
@@ -91,18 +94,23 @@ pub fn without_small(
   lesser.round(blanked.rows) else lesser.make_room(roomiest)
 }
 
-// With no locks, blending ends at the identity, so this can't fail.
+// The locks may not allow every zero, so each new try lets some go. With no locks none is let go,
+// and blending ends at the identity, so this can't fail.
 fn Goal.make_room(self, roomiest: Matrix) -> Table? {
   claim @allows(result)
 
-  @reshape(roomiest) else @blend_toward(roomiest)
+  var held = blanking.with_cells_below(@locked, @repaired.rows, @cutoff)
+  for _ in 0..most_tries {
+    var shape = Reshaping(@repaired.rows, roomiest, @trust, held, @places, @cutoff)
+    if @reshape(edit shape, roomiest) is some(found) { return found }
+    held = shape.held_after_release(@locked) else break
+  }
+
+  @blend_toward(roomiest)
 }
 
-fn Goal.reshape(self, roomiest: Matrix) -> Table? {
+fn Goal.reshape(self, edit shape: Reshaping, roomiest: Matrix) -> Table? {
   claim @allows(result)
-
-  held = blanking.with_cells_below(@locked, @repaired.rows, @cutoff)
-  var shape = Reshaping(@repaired.rows, roomiest, @trust, held, @places, @cutoff)
 
   // The room has to cover the errors of rounding, and what the rounds haven't settled.
   var wanted = max(F64(roomiest.size).sqrt() * decimals.step(@places) / 4.0, @cutoff / 50.0)

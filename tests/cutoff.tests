@@ -2,6 +2,7 @@ import correlation { Pair, PublishError, Table, publish }
 import random
 import /src/decimals { Places }
 import /src/matrices
+import /src/reference
 import /src/samples { labeled, triangle }
 import ./publish as publishing { checked, excess, has_lock, has_margin, pairs_at, trusting }
 
@@ -207,4 +208,55 @@ test "an unrelated pair isn't moved to make room for a zero" {
 
   rows = checked(original, 2, cutoff: 0.3).table.rows
   expect rows[0] == [1.0, 0.7, 0.7, 0.0, 0.0] and rows[3][4] == 0.9
+}
+
+test "an entry that the locks keep from zero goes to the cutoff, and nothing else moves" {
+  sign = each(1.0, -1.0)
+  original = labeled([
+    [1.0, 0.72, 0.72 * sign, 0.01],
+    [0.72, 1.0, 0.04 * sign, 0.1],
+    [0.72 * sign, 0.04 * sign, 1.0, -0.1 * sign],
+    [0.01, 0.1, -0.1 * sign, 1.0],
+  ])
+
+  (cutoff, least) = each((0.05, 0.05), (0.051, 0.06))
+  locks = pairs_at([(0, 1), (0, 2)])
+  changes = checked(original, 2, locks: locks, cutoff: cutoff).changes
+  expect changes.size == 2
+  expect changes.any(change => change.pair == Pair("v1", "v2") and change.after == least * sign)
+  expect changes.any(change => change.pair == Pair("v0", "v3") and change.after == 0.0)
+}
+
+test "no table is found if the locks force an entry to be below the cutoff, but not zero" {
+  original = triangle(1.0, 0.02, 0.02)
+  locks = pairs_at([(0, 1), (0, 2)])
+  expect checked(original, 2, locks: locks, cutoff: 0.02).changes.is_empty()
+  expect publish(original, 2, locks: locks, cutoff: 0.05) fails PublishError.no_table_found(2)
+}
+
+// Whether the independent method can keep the locks and the zeros, with no eigenvalue below 0.02.
+fn allows_zeros(by_hand: Table, free: [(Int, Int)]) -> Bool {
+  stretched = by_hand.rows.map(row => row.map(entry => entry / 0.98))
+  reference.verdict(stretched, free.filter(((i, j)) => by_hand.rows[i][j] != 0.0)) == :possible
+}
+
+test "if the locks come from a table that meets the cutoff, one is found, with the zeros they allow" {
+  set_time_limit(120s)
+  cutoff = each(0.05, 0.1, 0.3)
+  var raised = 0
+  for seed in 0..300 {
+    var rng = random.new(seed)
+    truth = publish(samples.measured(edit rng, 6, 3), 2, cutoff: cutoff).table
+    guesses = samples.guessed(edit rng, 6)
+    mixed = samples.mix(truth, guesses, (_, _) => rng.chance(0.4))
+    published = checked(mixed.table, 2, locks: mixed.locks, cutoff: cutoff).table
+    expect has_margin(published)
+    by_hand = blanked(publish(mixed.table, 2, locks: mixed.locks).table, mixed.locks, cutoff)
+    if not keeps_zeros(by_hand, published) {
+      expect not allows_zeros(by_hand, mixed.free)
+      raised += 1
+    }
+  }
+
+  expect raised > 0
 }
