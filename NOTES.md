@@ -47,7 +47,7 @@
   `:not_converged`, and that table isn't returned.
 - A negative zero in my table stays if it's locked, or if the table is published unchanged with a
   cutoff of 0. Any other zero in a published table is positive. Losing that sign isn't a change.
-- Publishing only changes a table to a singular one if it found none with the margin. The cutoff's
-  zeros come first, so an entry isn't raised to the cutoff just to gain the margin.
+- Publishing only changes a table to a singular one if it found none with the margin. But if just
+  setting the small entries to zero leaves a valid table, none of them is raised to gain the margin.
 - A table that's far from the repair under tight locks is published, and not refused.
 - In publishing, `max_rounds` only limits the repair. The search that follows has fixed limits.

@@ -29,6 +29,16 @@ pub fn blank(source: Table, locked: Locks, cutoff: Cutoff) -> Table {
   tables.from_lower_half(source.labels, rows)
 }
 
+pub fn keeps_zeros(blanked: Table, changed: Table) -> Bool {
+  for i, row in blanked.rows {
+    for j, entry in row {
+      if entry == 0.0 and changed.rows[i][j] != 0.0 { return false }
+    }
+  }
+
+  true
+}
+
 // These locks, and one more on each entry whose size is below the limit.
 pub fn with_cells_below(locked: Locks, rows: Matrix, limit: F64) -> Locks {
   var cells = locked.cells.keys()

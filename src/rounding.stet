@@ -86,12 +86,14 @@ pub fn without_small(
   goal = Goal { original, repaired: blanked, trust, locked, places, needs_margin: true, cutoff }
   if goal.round(blanked.rows) is some(rounded) { return rounded }
   roomiest = room.roomiest(plain, locked, decimals.step(places))
+  lesser = Goal { ..goal, needs_margin: false }
+  singular = lesser.round(blanked.rows)
   if matrices.is_above(roomiest, margin) and goal.make_room(roomiest) is some(found) {
-    return found
+    // The margin isn't worth raising an entry that could be zero.
+    if singular is none or blanking.keeps_zeros(blanked, found) { return found }
   }
 
-  lesser = Goal { ..goal, needs_margin: false }
-  lesser.round(blanked.rows) else lesser.make_room(roomiest)
+  singular else lesser.make_room(roomiest)
 }
 
 // The locks may not allow every zero, so each new try lets some go. With no locks none is let go,

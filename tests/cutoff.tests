@@ -1,4 +1,4 @@
-import correlation { Pair, PublishError, Table, publish }
+import correlation { Pair, PublishError, Table, publish, repair }
 import random
 import /src/decimals { Places }
 import /src/matrices
@@ -259,4 +259,38 @@ test "if the locks come from a table that meets the cutoff, one is found, with t
   }
 
   expect raised > 0
+}
+
+test "a zero that the locks only just allow is published in a singular table" {
+  published = checked(triangle(0.6, 0.8, 0.02), 2, locks: pairs_at([(0, 1), (0, 2)]), cutoff: 0.05)
+  expect published.table.rows == triangle(0.6, 0.8, 0.0).rows
+}
+
+test "copies that are locked at 1 lose their small correlations together" {
+  published = checked(triangle(1.0, 0.01, 0.05), 2, locks: pairs_at([(0, 1)]), cutoff: 0.05)
+  expect published.table.rows == triangle(1.0, 0.0, 0.0).rows
+}
+
+test "tight locks, extreme trust and any cutoff never cause a panic or a wrong table" (
+  seed: u32,
+  places: Places,
+) {
+  set_time_limit(120s)
+  var rng = random.new(seed)
+  size = rng.between(3, 7)
+  observations = rng.between(2, 7)
+  truth = samples.with_near_copies(edit rng, size, observations)
+  rounded = labeled(truth.rows.map(row => row.map(entry => entry.round_to(places))))
+  guesses = if rng.chance(0.5) { truth } else { samples.guessed(edit rng, size) }
+  locked_share = [0.0, 0.2, 0.6][rng.below(3)]
+  mixed = samples.mix(rounded, guesses, (_, _) => rng.chance(locked_share))
+  ratio = [1.0, 1e3, 1e10, 1e100, 1e300][rng.below(5)]
+  trust = trusting(List.filled_by(size, _ => ratio.pow(2.0 * rng.float() - 1.0)))
+  cutoff = [5e-324, 0.05, rng.float(), rng.float(), F64(1).nextafter(0.0)][rng.below(5)]
+  published = checked(mixed.table, places, trust, mixed.locks, 200, cutoff) catch _ {
+    if mixed.locks.is_empty() { expect repair(mixed.table, trust, [], 200) fails _ }
+    return
+  }
+
+  expect has_margin(published.table) or not mixed.locks.is_empty()
 }
