@@ -75,6 +75,16 @@ fn factors_of(rows: Matrix, variables: [Int]) -> Matrix {
   factors
 }
 
+// Leaves the variables that have locks unrelated to those that have none.
+pub fn with_locked_apart(rows: Matrix, locked: Locks) -> Matrix {
+  var has_lock = List.filled(rows.size, false)
+  for (i, j) in locked.required_cells(rows.size) {
+    if i != j { has_lock[i] = true }
+  }
+
+  matrices.build(rows.size, (i, j) => if has_lock[i] == has_lock[j] { rows[i][j] } else { 0.0 })
+}
+
 // A floor for a table's eigenvalues, which is up to `wanted` above `least`. In no direction does it
 // take more than half of what the roomiest table has to spare, so the locks always allow it.
 pub fn floor_for(roomiest: Matrix, trust: [F64], least: F64, wanted: F64) -> Matrix {

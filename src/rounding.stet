@@ -96,19 +96,31 @@ pub fn without_small(
   singular else lesser.make_room(roomiest)
 }
 
-// The locks may not allow every zero, so each new try lets some go. With no locks none is let go,
-// and blending ends at the identity, so this can't fail.
+// With no locks, blending ends at the identity, so this can't fail.
 fn Goal.make_room(self, roomiest: Matrix) -> Table? {
   claim @allows(result)
 
-  var held = blanking.with_cells_below(@locked, @repaired.rows, @cutoff)
+  if @hold_zeros(@repaired.rows, roomiest) is some(found) { return found }
+
+  // Blending can lose every correlation, though only those with a few locked variables are stuck.
+  blended = @blend_toward(roomiest)
+  apart = room.with_locked_apart(@repaired.rows, @locked)
+  if apart == @repaired.rows { return blended }
+  @nearer(blended, @hold_zeros(apart, roomiest))
+}
+
+// The locks may not allow every zero, so each new try lets some go.
+fn Goal.hold_zeros(self, start: Matrix, roomiest: Matrix) -> Table? {
+  claim @allows(result)
+
+  var held = blanking.with_cells_below(@locked, start, @cutoff)
   for _ in 0..most_tries {
-    var shape = Reshaping(@repaired.rows, roomiest, @trust, held, @places, @cutoff)
+    var shape = Reshaping(start, roomiest, @trust, held, @places, @cutoff)
     if @reshape(edit shape, roomiest) is some(found) { return found }
-    held = shape.held_after_release(@locked) else break
+    held = try shape.held_after_release(@locked)
   }
 
-  @blend_toward(roomiest)
+  none
 }
 
 fn Goal.reshape(self, edit shape: Reshaping, roomiest: Matrix) -> Table? {

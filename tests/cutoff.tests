@@ -294,3 +294,14 @@ test "tight locks, extreme trust and any cutoff never cause a panic or a wrong t
 
   expect has_margin(published.table) or not mixed.locks.is_empty()
 }
+
+test "a singular block of locks doesn't cost the other variables their correlations" {
+  set_time_limit(120s)
+  var rng = random.new(1)
+  mixed = samples.mix(triangle(0.6, 0.8, 0.0), samples.expert(edit rng, 40), (i, _) => i < 3)
+  plain = publish(mixed.table, 2, locks: mixed.locks).table.rows
+  rows = checked(mixed.table, 2, locks: mixed.locks, cutoff: 0.05).table.rows
+  for i in 3..40 {
+    for j in 3..i { expect (rows[i][j] - plain[i][j]).abs() <= 0.1 }
+  }
+}
