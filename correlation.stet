@@ -195,6 +195,8 @@ pub fn publish(
     }
 
   claim if not is_well_formed { fails }
+  claim (fails PublishError.cutoff_out_of_range(_))
+    == (1 <= places <= 8 and not (0.0 <= cutoff < 1.0))
 
   spec is_ready =
     original.is_valid() and reads_back(original, places) and meets_cutoff(original, locks, cutoff)
@@ -208,6 +210,12 @@ pub fn publish(
   if blanking.Cutoff.of(cutoff) is none { fail PublishError.cutoff_out_of_range(cutoff) }
   weights = trust_by_position(original, trust)
   locked = locking.Locks(locks_by_position(original, locks))
+  prove every i, first in original.labels {
+    every j, second in original.labels {
+      locked.requires(i, j) == (i == j or has_lock(locks, first, second))
+    }
+  }
+
   unfit = decimals.unfit_locks(original, locked, places)
   if not unfit.is_empty() { fail PublishError.locks_do_not_fit(unfit) }
   needs_no_rounding = original.is_valid() and decimals.all_fit(original, places)
@@ -247,11 +255,15 @@ spec fn meets_cutoff(source: Table, locks: [Pair], cutoff: F64) -> Bool {
     every j, second in source.labels {
       identical(source.rows[i][j], 0.0)
         or not (source.rows[i][j].abs() < cutoff)
-        or any lock in locks {
-          (lock.first == first and lock.second == second)
-            or (lock.first == second and lock.second == first)
-        }
+        or has_lock(locks, first, second)
     }
+  }
+}
+
+spec fn has_lock(locks: [Pair], first: Str, second: Str) -> Bool {
+  any lock in locks {
+    (lock.first == first and lock.second == second)
+      or (lock.first == second and lock.second == first)
   }
 }
 

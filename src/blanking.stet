@@ -7,9 +7,21 @@ import ./tables { Table }
 
 pub type Cutoff = F64 where 0.0 <= it < 1.0
 
+spec fn allows(entry: F64, cutoff: Cutoff) -> Bool {
+  identical(entry, 0.0) or not (entry.abs() < cutoff)
+}
+
+pub spec fn allows_all(source: Table, locked: Locks, cutoff: Cutoff) -> Bool {
+  every i in 0..source.rows.size {
+    every j in 0..source.rows.size { locked.requires(i, j) or allows(source.rows[i][j], cutoff) }
+  }
+}
+
 // Whether a table has nothing to set to zero. A negative zero counts, since it's printed with its
 // sign.
 pub fn has_none_small(source: Table, locked: Locks, cutoff: Cutoff) -> Bool {
+  claim result == allows_all(source, locked, cutoff)
+
   for i, row in source.rows {
     for j, entry in row {
       if entry.abs() < cutoff and entry.bits() != 0 and not locked.requires(i, j) { return false }
@@ -21,6 +33,8 @@ pub fn has_none_small(source: Table, locked: Locks, cutoff: Cutoff) -> Bool {
 
 // Sets each free entry that's below the cutoff to zero. The result may not be valid.
 pub fn blank(source: Table, locked: Locks, cutoff: Cutoff) -> Table {
+  claim allows_all(result, locked, cutoff)
+
   rows = matrices.build(source.rows.size, (i, j) => {
     entry = source.rows[i][j]
     if entry.abs() < cutoff and not locked.requires(i, j) { 0.0 } else { entry }
@@ -53,18 +67,22 @@ pub fn with_cells_below(locked: Locks, rows: Matrix, limit: F64) -> Locks {
 
 // The nearest number that fits, and is either zero or at least the cutoff in size.
 pub fn nearest(entry: F64, places: Places, cutoff: Cutoff) -> F64 {
+  claim allows(result, cutoff)
+
   rounded = decimals.nearest(entry, places)
   if not (rounded.abs() < cutoff) { return rounded }
   least = least_size(places, cutoff)
-  if entry.abs() > least / 2.0 { least.copysign(entry) } else { 0.0 }
+  if entry > least / 2.0 { least } else if entry < -least / 2.0 { -least } else { 0.0 }
 }
 
 // The cutoff, rounded up to fit the places.
 fn least_size(places: Places, cutoff: Cutoff) -> F64 {
-  rounded = decimals.nearest(cutoff, places)
-  if rounded >= cutoff {
-    rounded
-  } else {
-    decimals.nearest(rounded + decimals.step(places), places)
+  claim not (result < cutoff)
+
+  var least = decimals.nearest(cutoff, places)
+  while least < cutoff {
+    least = decimals.nearest(least + decimals.step(places), places)
   }
+
+  least
 }

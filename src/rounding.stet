@@ -43,7 +43,8 @@ fn Goal.least_eigenvalue(self) -> F64 {
 }
 
 spec fn Goal.allows(self, found: Table?) -> Bool {
-  if found is some(rounded) { @locked.allow_repair(@original, rounded) } else { true }
+  rounded = found else return true
+  @locked.allow_repair(@original, rounded) and blanking.allows_all(rounded, @locked, @cutoff)
 }
 
 // Returns a valid table near the repaired one whose entries all fit, or none if it finds none. It
@@ -76,7 +77,11 @@ pub fn without_small(
   cutoff: Cutoff,
 ) -> Table? {
   proved require locked.allow_repair(original, plain)
-  claim if result is some(found) { locked.allow_repair(original, found) }
+  claim if result is some(found) {
+    locked.allow_repair(original, found) and blanking.allows_all(found, locked, cutoff)
+  }
+
+  claim if cutoff == 0.0 { result is some(found) and identical(found, plain) }
 
   if blanking.has_none_small(plain, locked, cutoff) { return plain }
   blanked = blanking.blank(plain, locked, cutoff)
