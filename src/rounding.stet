@@ -264,7 +264,13 @@ fn blend(start: Matrix, end: Matrix, share: F64) -> Matrix {
 fn Goal.round(self, rows: Matrix) -> Table? {
   claim @allows(result)
 
-  nearest = rows.map(row => row.map(entry => blanking.nearest(entry, @places, @cutoff)))
+  // The second form would do for both, but it's slower.
+  nearest = if @cutoff == 0.0 {
+    rows.map(row => row.map(entry => decimals.nearest(entry, @places)))
+  } else {
+    rows.map(row => row.map(entry => blanking.nearest(entry, @places, @cutoff)))
+  }
+
   rounded = @locked.restore(@original, nearest)
   if @needs_margin and not matrices.is_above(rounded.rows, margin) { return none }
   if rounded.is_valid() { rounded } else { none }
