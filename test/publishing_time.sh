@@ -7,8 +7,11 @@ stet build bench/publishing.stet -o tmp/publishing
   tmp/publishing expert 12 100
   tmp/publishing expert 200 1
   tmp/publishing block 100 1
+  tmp/publishing expert 200 1 0.05
+  tmp/publishing expert 200 1 0.2
+  tmp/publishing block 100 1 0.05
 } > tmp/publishing_times
 
 # Each line ends with "up to N ms".
-awk '{ print } !/: 0 of [1-9]/ || $(NF - 1) > 10000 { bad = 1 } END { exit bad || NR != 15 }' \
+awk '{ print } !/: 0 of [1-9]/ || $(NF - 1) > 10000 { bad = 1 } END { exit bad || NR != 30 }' \
   tmp/publishing_times
