@@ -4,6 +4,9 @@
 - What should happen to a correlation below the cutoff if the locks don't allow zero? Two locks at
   0.72 need a third entry of at least 0.037. Rule 8 comes first, so with a cutoff of 0.05 we publish
   0.05. The other choice is to fail with `no_table_found`.
+- Should a small correlation be raised to the cutoff if its zero costs larger ones? We keep the zero,
+  as the ticket says. With a cutoff of 0.2, an expert table of 200 variables then loses four fifths
+  of the correlations that were above it. At 0.1 it loses none.
 
 ## Rules that must always hold
 1. The table that I get back is exactly symmetric, with ones on its diagonal, and has my labels.

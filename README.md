@@ -32,9 +32,16 @@ fn main() {
   for row in published.table.rows {
     Console.print(row.map(entry => entry.to_fixed(2).pad_start(7)).join(""))
   }
+
+  // Readers would take -0.01 for a finding.
+  tidied = correlation.publish(guesses, 2, trust, locks, cutoff: 0.05)
+  Console.print("With a cutoff of 0.05:")
+  for row in tidied.table.rows {
+    Console.print(row.map(entry => entry.to_fixed(2).pad_start(7)).join(""))
+  }
 }
 ```
-It prints a combination that no real data could have, the largest changes, the repaired table, and one that's still valid at two places:
+It prints a combination that no real data could have, the largest changes, the repaired table, one that's still valid at two places, and one without its small correlation:
 ```text
 0.613 * energy - 0.560 * steel - 0.534 * freight + 0.160 * labor has variance -0.314
 steel and freight: -0.400 -> -0.015
@@ -49,6 +56,11 @@ At two places:
    0.80   1.00   0.58   0.13
   -0.01   0.58   1.00   0.22
    0.10   0.13   0.22   1.00
+With a cutoff of 0.05:
+   1.00   0.80   0.00   0.10
+   0.80   1.00   0.58   0.13
+   0.00   0.58   1.00   0.22
+   0.10   0.13   0.22   1.00
 ```
 
 ## Calls
@@ -59,7 +71,7 @@ At two places:
 | `table.is_valid()` | Runs the factoring check. |
 | `find_conflict(table)` | Returns the combination with the most negative variance, as `terms` and a `variance`, or none if the table is valid. |
 | `repair(table, trust, locks, max_rounds)` | Returns the repaired `table`, its `changes` with the largest first, the original's `conflict` and the number of `rounds`. Only the first argument is required. |
-| `publish(table, places, trust, locks, max_rounds)` | Returns a `table` that's valid as printed at 1 to 8 decimal places, its `changes` with the largest first, and the original's `conflict`. The first two arguments are required. |
+| `publish(table, places, trust, locks, max_rounds, cutoff)` | Returns a `table` that's valid as printed at 1 to 8 decimal places, its `changes` with the largest first, and the original's `conflict`. Correlations below the `cutoff` become zero. The first two arguments are required. |
 
 **Trust** is any number above 0, and 1 by default. The repair minimizes the sum over all pairs of trust(a) × trust(b) × change², so only ratios matter. To make an entry certain, lock it, and don't use an enormous trust.
 
@@ -96,17 +108,18 @@ Tests hold down the rates that are marked *, on samples of 30 to 400.
 ## Publishing
 A *step* is one unit in the last place, and an entry *fits* if printing it at those places and reading it back gives the same number. Every entry of a published table fits, and its changes include those that are only rounding.
 
-A valid table that already fits comes back unchanged, even if it's singular. Any other result has the *margin*, which is no eigenvalue below 5e-9, unless your locks leave little or no room. If simply rounding the repair gives a table with the margin, that's the answer. Otherwise it's a near table by the same cost and trust. It needn't be the nearest, but the same input always gives the same one.
+A valid table that already fits comes back unchanged, even if it's singular, unless a cutoff sets some of it to zero. Any other result has the *margin*, which is no eigenvalue below 5e-9, unless your locks leave little or no room. With no cutoff, if simply rounding the repair gives a table with the margin, that's the answer. Otherwise it's a near table by the same cost and trust. It needn't be the nearest, but the same input always gives the same one.
 
 | `publish` fails with the first of | When |
 |-|-|
 | `PublishError.places_out_of_range(places)` | The places aren't from 1 to 8. |
+| `PublishError.cutoff_out_of_range(cutoff)` | The cutoff isn't at least 0 and below 1. |
 | `RepairError.unknown_label`, `RepairError.invalid_trust` | The trust or the locks have a mistake. |
 | `PublishError.locks_do_not_fit(pairs)` | Those locked entries don't fit. A lock is never rounded. |
 | `RepairError.impossible_locks`, `RepairError.not_converged` | The repair fails. |
-| `PublishError.no_table_found(places)` | There's a repair, but no table was found at those places. One may still exist. This only happens with locks, and more places often help. |
+| `PublishError.no_table_found(places)` | There's a repair, but no table was found at those places and that cutoff. One may still exist. This only happens with locks, and more places or a lower cutoff often help. |
 
-The *typical change* is the root of the mean squared change over all pairs, weighted by trust, and the *excess* is how far a published table's is above the repair's. Without locks, that's at most a step for each variable. bench/publishing.stet measured these, at each of 1, 2, 4, 6 and 8 places. An expert table has each correlation drawn from -0.25, 0, 0.25, 0.5 and 0.75. Times include the repair.
+The *typical change* is the root of the mean squared change over all pairs, weighted by trust, and the *excess* is how far a published table's is above the repair's. Without locks or a cutoff, that's at most a step for each variable. bench/publishing.stet measured these with no cutoff, at each of 1, 2, 4, 6 and 8 places. An expert table has each correlation drawn from -0.25, 0, 0.25, 0.5 and 0.75. Times include the repair.
 
 | Without locks | Variables | Tables | Median excess at 2 places, in steps | Worst excess | Slowest |
 |-|-|-|-|-|-|
@@ -135,6 +148,35 @@ The *typical change* is the root of the mean squared change over all pairs, weig
 
 So where many locks leave only a few steps of room, a published table can be far from the repair, and it's worth reading its largest changes. At two places, a yield curve with every pair of neighbors locked was published for 20 points but not 30 if the locks were 0.99, for 40 but not 60 at 0.98, and for 100 at 0.95.
 
+## Publishing small correlations as zero
+Readers take entries such as 0.01 and -0.03 for findings. But blanking them by hand usually breaks the table, as it did for 188 of 200 expert tables of 12 variables at two places. So give a cutoff, which is 0 by default:
+```stet
+published = correlation.publish(guesses, 2, cutoff: 0.05)
+```
+The correlations 0.314, -0.032 and 0.268 then become 0.31, 0 and 0.27.
+
+- A correlation that would have been published with a size below the cutoff is zero, and never negative zero. The rounded value counts, so 0.046 is published as 0.05 and stays. The cutoff needn't fit the places.
+- A locked entry stays, however small it is.
+- If the table still has the margin, nothing else moves. Otherwise other entries make room for the zeros, the less trusted ones most, and each ends at zero or at least the cutoff in size.
+- Your locks may not allow a zero. If no table is found with it, that entry is raised to at least the cutoff in size. If none is found that way either, the call fails with `no_table_found`.
+- The changes still run from your table to the published one, and the conflict is still your table's.
+
+There's no limit on the excess with a cutoff. These were measured at two places, and the excess is a share of the cutoff.
+
+| Expert table | Variables | Tables | Cutoff | Median excess | Worst excess | Slowest | No table found |
+|-|-|-|-|-|-|-|-|
+| No locks | 12 | 1,000 | 0.05 | 0.07 | 0.13 | 1 ms | 0 |
+| No locks | 200 | 5 | 0.05 | 0.13 | 0.13 | 0.3 s | 0 |
+| No locks | 200 | 5 | 0.2 | 0.63 | 0.64 | 1.3 s | 0 |
+| No locks | 1,000 | 1 | 0.05 | 0.14 | 0.14 | 20 s | 0 |
+| 30% of pairs locked, from full rank | 40 | 100 | 0.05 | 0.10 | 0.11 | 26 ms | 0 |
+| A published table of 20 locked | 40 | 100 | 0.05 | 0.12 | 0.39 | 71 ms | 0 |
+| The singular 0.6, 0.8, 0 locked | 12 | 1,000 | 0.05 | 0.26 | 3.9 | 5 ms | 0 |
+| 30% of pairs locked, from rank 3 | 12 | 192 | 0.05 | 0.18 | 2.5 | 49 ms | 10% |
+| The same | 12 | 192 | 0.2 | 0.24 | 0.71 | 0.1 s | 39% |
+
+Read the largest changes if the cutoff is high or the locks are tight, since larger correlations can be lost too. An expert table of 200 variables kept all of those that were above a cutoff of 0.1, but only a fifth of those above 0.2. Where locks leave almost no room, the locked variables can lose all their correlations with the rest.
+
 ## How far you can rely on it
 **Proved,** for calls that don't panic:
 - `Table` accepts exactly the rows that are described above, allowing 1e-6 for rounding, and keeps their lower half.
@@ -146,7 +188,9 @@ So where many locks leave only a few steps of room, a published table can be far
 - The repair of an invalid table comes with the conflict that `find_conflict` gives. Its terms name your variables, with the heaviest first and positive, and none below 1e-9. That it's a real conflict is only tested.
 - Any lock that's named as impossible is one that you set. That it's at fault is only tested.
 - A published table has your labels and the very same locked entries. Its changes are listed as a repair's are, and it comes with the conflict that `find_conflict` gives for your table.
-- Publishing a table that's valid and fits changes nothing, so neither does publishing a result again at the same places. If the places, the trust or the locks have a mistake, the call fails.
+- No correlation in a published table is below the cutoff in size, unless it's locked or is a zero that isn't negative. Which ones become zero is only tested.
+- Publishing a table that's valid, fits and has nothing to set to zero changes nothing. So neither does publishing a result again at the same places and with the same locks, with the same cutoff or none.
+- If the places, the cutoff, the trust or the locks have a mistake, the call fails. It blames the cutoff exactly when that's out of range and the places aren't.
 
 **Checked on every call:**
 - A repaired or published table has passed the factoring check. It's proved that no path skips that check. That the check itself is right is only tested, against exact arithmetic for up to 9 variables, and known eigenvalues for up to 60.
@@ -162,6 +206,7 @@ So where many locks leave only a few steps of room, a published table can be far
   - that method's distance, to 0.1% or better and for up to 20 variables, where the locks leave little or no room. That covers singular blocks that overlap, tight rings, a locked repaired table, scattered locks, and near copies beside unrelated variables with far more trust. Single entries there have been seen to differ by about 0.01, and by 0.1 at a trust ratio of 1,000.
 - That the conflict has the negative variance that it says, that it's still negative as printed, that no combination has a lower one, and that the squares of its weights add up to 1.
 - That the locks that are named as impossible can't hold together, even without the others. The independent method judges that, for up to 9 variables.
-- That publishing always finds a table with the margin if there are no locks, within a step for each variable, and within one step for expert tables. That it finds one if scattered locks leave two steps of room is tested for up to 9 variables.
-- That a published table is the simply rounded one where that will do, gains no negative zero, and is unchanged at more places. So is which failure comes first, and which locks it names.
+- That publishing always finds a table with the margin if there are no locks, with any cutoff. With none, that it's within a step for each variable, and within one step for expert tables. That it finds one if scattered locks leave two steps of room is tested for up to 9 variables.
+- That a published table is the simply rounded one where that will do, gains no negative zero, and is unchanged at more places. So is the order of the other failures, and which locks are named.
+- That each entry that would have been below the cutoff is zero, and that nothing else moves if the margin is kept. With scattered locks among 6 variables, the independent method confirms that one is only raised if the zeros leave under 0.02 of room.
 - That no input causes a panic.

@@ -24,4 +24,11 @@ fn main() {
   for row in published.table.rows {
     Console.print(row.map(entry => entry.to_fixed(2).pad_start(7)).join(""))
   }
+
+  // Readers would take -0.01 for a finding.
+  tidied = correlation.publish(guesses, 2, trust, locks, cutoff: 0.05)
+  Console.print("With a cutoff of 0.05:")
+  for row in tidied.table.rows {
+    Console.print(row.map(entry => entry.to_fixed(2).pad_start(7)).join(""))
+  }
 }

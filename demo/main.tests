@@ -18,5 +18,10 @@ test "the demo prints what the README shows" {
     "   0.80   1.00   0.58   0.13",
     "  -0.01   0.58   1.00   0.22",
     "   0.10   0.13   0.22   1.00",
+    "With a cutoff of 0.05:",
+    "   1.00   0.80   0.00   0.10",
+    "   0.80   1.00   0.58   0.13",
+    "   0.00   0.58   1.00   0.22",
+    "   0.10   0.13   0.22   1.00",
   ]
 }
