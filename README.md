@@ -186,11 +186,13 @@ Read the largest changes if the cutoff is high or the locks are tight, since lar
 - A table that passes the factoring check comes back unchanged, with no changes or conflict listed, provided that the trust and locks have no mistake. If they have one, the call fails.
 - The changes list each pair that moved, once, with its true values before and after, and no other pair. The largest is first, and `largest_changes` gives the start of that list.
 - The repair of an invalid table comes with the conflict that `find_conflict` gives. Its terms name your variables, with the heaviest first and positive, and none below 1e-9. That it's a real conflict is only tested.
-- Any lock that's named as impossible is one that you set. That it's at fault is only tested.
+- Any lock that `repair` names as impossible is one that you set. That it's at fault is only tested.
 - A published table has your labels and the very same locked entries. Its changes are listed as a repair's are, and it comes with the conflict that `find_conflict` gives for your table.
-- No correlation in a published table is below the cutoff in size, unless it's locked or is a zero that isn't negative. Which ones become zero is only tested.
-- Publishing a table that's valid, fits and has nothing to set to zero changes nothing. So neither does publishing a result again at the same places and with the same locks, with the same cutoff or none.
-- If the places, the cutoff, the trust or the locks have a mistake, the call fails. It blames the cutoff exactly when that's out of range and the places aren't.
+- Each correlation in a published table is zero, is locked, or is at least the cutoff in size. With a cutoff above 0, only a locked one can be negative zero.
+- Publishing a table that's valid, fits and has nothing to set to zero changes nothing. So a published table is unchanged if you publish it again with the same places and locks, and the same cutoff or none.
+- If the places, the cutoff, the trust or the locks have a mistake, publishing fails. It blames the cutoff exactly when that's out of range and the places aren't.
+
+None of this proves that a table that had to change is near yours. For a repair, that's checked on every call, as below. For a published table it's neither proved nor checked, so only tests cover which entries become zero and how far the others move. With a cutoff, a large correlation can shrink far more than it needs to, as REVIEWS.md shows.
 
 **Checked on every call:**
 - A repaired or published table has passed the factoring check. It's proved that no path skips that check. That the check itself is right is only tested, against exact arithmetic for up to 9 variables, and known eigenvalues for up to 60.
@@ -206,7 +208,9 @@ Read the largest changes if the cutoff is high or the locks are tight, since lar
   - that method's distance, to 0.1% or better and for up to 20 variables, where the locks leave little or no room. That covers singular blocks that overlap, tight rings, a locked repaired table, scattered locks, and near copies beside unrelated variables with far more trust. Single entries there have been seen to differ by about 0.01, and by 0.1 at a trust ratio of 1,000.
 - That the conflict has the negative variance that it says, that it's still negative as printed, that no combination has a lower one, and that the squares of its weights add up to 1.
 - That the locks that are named as impossible can't hold together, even without the others. The independent method judges that, for up to 9 variables.
-- That publishing always finds a table with the margin if there are no locks, with any cutoff. With none, that it's within a step for each variable, and within one step for expert tables. That it finds one if scattered locks leave two steps of room is tested for up to 9 variables.
-- That a published table is the simply rounded one where that will do, gains no negative zero, and is unchanged at more places. So is the order of the other failures, and which locks are named.
+- That publishing always finds a table with the margin if there are no locks, with any cutoff. With no cutoff, it also finds one if scattered locks leave two steps of room, for up to 9 variables.
+- That with no locks and no cutoff, the excess is at most a step for each variable, and at most one step for expert tables with equal trust.
+- That a published table is the simply rounded one where that will do, gains no negative zero, and is unchanged at more places.
+- That publishing's other failures come in the order given above, and name the right locks.
 - That each entry that would have been below the cutoff is zero, and that nothing else moves if the margin is kept. With scattered locks among 6 variables, the independent method confirms that one is only raised if the zeros leave under 0.02 of room.
 - That no input causes a panic.
