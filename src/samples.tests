@@ -13,6 +13,37 @@ pub fn triangle(a: F64, b: F64, c: F64) -> Table {
   labeled([[1.0, a, b], [a, 1.0, c], [b, c, 1.0]])
 }
 
+// A table from the rows of its lower half: ab; ac, bc; and so on.
+pub fn lower(half: [List<F64>]) -> Table {
+  labeled(matrices.build(half.size + 1, (i, j) => if i == j {
+    1.0
+  } else {
+    half[max(i, j) - 1][min(i, j)]
+  }))
+}
+
+// The variables of two tables, with zeros between them.
+pub fn beside(first: Table, second: Table) -> Table {
+  labeled(
+    first.rows.map(row => row + List.filled(second.rows.size, 0.0))
+      + second.rows.map(row => List.filled(first.rows.size, 0.0) + row)
+  )
+}
+
+// A valid table in which each correlation is the product of two loadings.
+pub fn one_factor(loadings: [F64]) -> Table {
+  labeled(matrices.build(loadings.size, (i, j) => if i == j {
+    1.0
+  } else {
+    loadings[i] * loadings[j]
+  }))
+}
+
+// The same, with loadings that rise evenly from 0.3 to 0.9.
+pub fn rising(size: Size) -> Table {
+  one_factor(List.filled_by(size, i => 0.3 + 0.6 * F64(i) / F64(size - 1)))
+}
+
 // Independent guesses between -1 and 1, which are seldom valid for more than four variables.
 pub fn guessed(edit rng: random.Rng, size: Size) -> Table {
   guesses = List.filled_by(size * size, _ => 2.0 * rng.float() - 1.0)
