@@ -130,5 +130,19 @@ pub spec fn adds_none_beyond_one(original: Table, repaired: Table) -> Bool {
   }
 }
 
+// Whether each group of variables that's unrelated to the rest in the original still is.
+pub spec fn keeps_groups_apart(original: Table, changed: Table) -> Bool {
+  every group: Set<Int> {
+    if is_unrelated(original, group) { is_unrelated(changed, group) }
+  }
+}
+
+// Whether the variables at these positions have zero with every other.
+pub spec fn is_unrelated(source: Table, group: Set<Int>) -> Bool {
+  every i in 0..source.rows.size {
+    every j in 0..source.rows.size { group.has(i) == group.has(j) or source.rows[i][j] == 0.0 }
+  }
+}
+
 // Whether these correlations can all be true together, as judged by the factoring check.
 pub fn Table.is_valid(self) -> Bool { matrices.can_factor(@rows) }

@@ -1,5 +1,8 @@
-import correlation { Pair, Table }
-import /src/samples { beside, lower }
+import correlation { Pair, Table, publish }
+import random
+import /src/decimals { Places }
+import /src/matrices
+import /src/samples { beside, labeled, lower }
 import ./publish as publishing { checked, pairs_at, trusting }
 
 fn expect_added_pair_stays(
@@ -32,4 +35,45 @@ test "an unrelated pair stays beside tight locks, with a cutoff" {
 test "an unrelated pair stays beside tight locks, with no cutoff" {
   others = lower([[0.99], [0.25, 0.75], [-0.25, 0.5, 0.99]])
   expect_added_pair_stays(0.8, others, 2, pairs_at([(0, 1), (2, 3)]))
+}
+
+// A table that's hard to publish: it has one or two pairs locked a step below 1, or is singular.
+fn troubled(edit rng: random.Rng, places: Places) -> samples.Mixed {
+  size = rng.between(4, 7)
+  tight = (1.0 - decimals.step(places)).round_to(places)
+  close = labeled(matrices.build(size, (i, j) => if i == j { 1.0 } else { tight }))
+  pairs = rng.below(3)
+  others = if pairs == 0 {
+    samples.measured(edit rng, size, 2)
+  } else {
+    samples.expert(edit rng, size)
+  }
+
+  samples.mix(close, others, (i, j) => i / 2 == j / 2 and i / 2 < pairs)
+}
+
+test "unrelated groups stay so, and one that needs no change gets none, wherever its variables are" (
+  seed: u32,
+  places: Places,
+) {
+  set_time_limit(120s)
+  var rng = random.new(seed)
+  cutoff = [0.0, 0.05, 0.3][rng.below(3)]
+  hard = troubled(edit rng, places)
+  others = beside(hard.table, samples.guessed(edit rng, 3))
+
+  // This has the margin, but at 8 places so little more that a repair would move it.
+  ready = publish(samples.guessed(edit rng, 4), places, cutoff: cutoff).table
+  joined = beside(others, ready)
+  group_of = List.filled(hard.table.rows.size, 0) + [1, 1, 1, 2, 2, 2, 2]
+  var order = List.filled_by(group_of.size, i => i)
+  rng.shuffle(edit order)
+  original = Table(order.map(i => joined.labels[i]), matrices.submatrix(joined.rows, order))
+  trust = trusting(order.map(_ => F64(1000).pow(rng.float())))
+  rows = checked(original, places, trust, hard.locks, cutoff: cutoff).table.rows
+  for a, i in order {
+    for b, j in order {
+      if group_of[i] != group_of[j] or group_of[i] == 2 { expect rows[a][b] == joined.rows[i][j] }
+    }
+  }
 }
