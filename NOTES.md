@@ -23,7 +23,8 @@
 9. Publishing it again, at the same or more places, changes nothing. That's with the same locks and
    cutoff, or with no cutoff.
 10. Each correlation in a published table is zero, is locked, or is at least the cutoff in size.
-11. With a cutoff of 0, every answer is the one that publishing gave before it had a cutoff.
+11. A group of variables that's unrelated to the rest stays unrelated when it's published. If it has
+    the margin and needs no change itself, it gets none.
 
 ## Other rules
 - A table is noticeably nearer if it saves over 0.1% of the distance (the root of the cost), and of
@@ -52,5 +53,6 @@
   cutoff of 0. Any other zero in a published table is positive. Losing that sign isn't a change.
 - Publishing only changes a table to a singular one if it found none with the margin. But if just
   setting the small entries to zero leaves a valid table, none of them is raised to gain the margin.
+  Both hold for each unrelated group, so one gets the margin even if another's locks rule that out.
 - A table that's far from the repair under tight locks is published, and not refused.
 - In publishing, `max_rounds` only limits the repair. The search that follows has fixed limits.

@@ -110,6 +110,8 @@ A *step* is one unit in the last place, and an entry *fits* if printing it at th
 
 A valid table that already fits comes back unchanged, even if it's singular, unless a cutoff sets some of it to zero. Any other result has the *margin*, which is no eigenvalue below 5e-9, unless your locks leave little or no room. With no cutoff, if simply rounding the repair gives a table with the margin, that's the answer. Otherwise it's a near table by the same cost and trust. It needn't be the nearest, but the same input always gives the same one.
 
+If a group of variables has exactly zero with every variable outside it, those zeros stay, and it never moves to make room for the others. If it has the margin and would be published unchanged on its own, it's unchanged, even where rounding the repair would change it.
+
 | `publish` fails with the first of | When |
 |-|-|
 | `PublishError.places_out_of_range(places)` | The places aren't from 1 to 8. |

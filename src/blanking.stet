@@ -68,6 +68,7 @@ pub fn with_cells_below(locked: Locks, rows: Matrix, limit: F64) -> Locks {
 // The nearest number that fits, and is either zero or at least the cutoff in size.
 pub fn nearest(entry: F64, places: Places, cutoff: Cutoff) -> F64 {
   claim allows(result, cutoff)
+  claim if entry == 0.0 { result == 0.0 }
 
   rounded = decimals.nearest(entry, places)
   if not (rounded.abs() < cutoff) { return rounded }

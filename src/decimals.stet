@@ -17,6 +17,8 @@ pub fn all_fit(source: Table, places: Places) -> Bool {
 
 // The nearest number that fits. It's never negative zero, which would be printed with its sign.
 pub fn nearest(entry: F64, places: Places) -> F64 {
+  claim if entry == 0.0 { result == 0.0 }
+
   rounded = entry.round_to(places)
   if rounded == 0.0 { 0.0 } else { rounded }
 }

@@ -29,6 +29,11 @@ pub fn Locks.required_cells(self, size: Size) -> List<Cell> {
   cells
 }
 
+// The locks among the variables at these positions, by their places in that list.
+pub fn Locks.among(self, members: [Int]) -> Locks {
+  Locks(@cells.filter_map(((i, j)) => (try members.find(i), try members.find(j))))
+}
+
 // Makes a table from a proposed matrix, with the original's required entries put back. Rounding
 // may have taken another entry just beyond 1 or -1, so that's brought back too.
 pub fn Locks.restore(self, original: Table, proposed: Matrix) -> Table {

@@ -5,6 +5,7 @@
 
 import ./blanking { Cutoff }
 import ./decimals { Places }
+import ./links
 import ./locks { Locks }
 import ./matrices { Matrix }
 import ./projection
@@ -57,13 +58,47 @@ pub fn near_table(
   places: Places,
 ) -> Table? {
   claim if result is some(found) { locked.allow_repair(original, found) }
+  claim if result is some(found) { tables.keeps_groups_apart(original, found) }
 
-  goal = Goal { original, repaired, trust, locked, places, needs_margin: true }
-  if goal.round(repaired.rows) is some(rounded) { return rounded }
-  roomiest = room.roomiest(repaired, locked, decimals.step(places))
-  if matrices.is_above(roomiest, margin) and goal.search(roomiest) is some(found) { return found }
-  lesser = Goal { ..goal, needs_margin: false }
-  lesser.round(repaired.rows) else lesser.search(roomiest)
+  goal = Goal { original, repaired, trust, locked, places, needs_margin: false }
+  goal.by_parts_of(original, (part, _) => part.near_table())
+}
+
+fn Goal.near_table(self) -> Table? {
+  // The repair may have moved this part a little, along with the rest.
+  if matrices.is_above(@original.rows, margin) and decimals.all_fit(@original, @places) {
+    return @original
+  }
+
+  if @round(@repaired.rows) is some(rounded) { return rounded }
+  roomiest = room.roomiest(@repaired, @locked, decimals.step(@places))
+  if matrices.is_above(roomiest, margin) and @search(roomiest) is some(found) { return found }
+  lesser = Goal { ..self, needs_margin: false }
+  lesser.round(@repaired.rows) else lesser.search(roomiest)
+}
+
+// Parts that have only zeros between them can't make room for each other, so each gets a search of
+// its own, which aims for the margin. That's given the part's goal and its variables' positions.
+fn Goal.by_parts_of(self, source: Table, search_part: fn(Goal, [Int]) -> Table?) -> Table? {
+  proved require @locked.are_kept(@original, source)
+  claim @allows(result)
+  claim if result is some(found) { tables.keeps_groups_apart(source, found) }
+
+  roots = links.roots_of_parts(source)
+  var rows = copy @repaired.rows
+  for members in links.sets(roots) {
+    (original, repaired) = (tables.among(@original, members), tables.among(@repaired, members))
+    (trust, locked) = (members.map(i => @trust[i]), @locked.among(members))
+    part = Goal { ..self, original, repaired, trust, locked, needs_margin: true }
+
+    // The whole table has a larger allowance for rounding, so it may pass though this part didn't.
+    found = search_part(part, members) else continue
+    for a, i in members {
+      for b, j in members { rows[i][j] = found.rows[a][b] }
+    }
+  }
+
+  @round(matrices.build(roots.size, (i, j) => if roots[i] == roots[j] { rows[i][j] } else { 0.0 }))
 }
 
 // Takes the table that would be published with no cutoff, and sets its small entries to zero. That
@@ -81,6 +116,7 @@ pub fn without_small(
     locked.allow_repair(original, found) and blanking.allows_all(found, locked, cutoff)
   }
 
+  claim if result is some(found) { tables.keeps_groups_apart(plain, found) }
   claim if cutoff == 0.0 { result is some(found) and identical(found, plain) }
 
   if blanking.has_none_small(plain, locked, cutoff) { return plain }
@@ -88,14 +124,18 @@ pub fn without_small(
 
   // A singular table needs no margin if it has only lost the sign of a zero.
   if blanked.rows == plain.rows and blanked.is_valid() { return blanked }
-  goal = Goal { original, repaired: blanked, trust, locked, places, needs_margin: true, cutoff }
-  if goal.round(blanked.rows) is some(rounded) { return rounded }
-  roomiest = room.roomiest(plain, locked, decimals.step(places))
-  lesser = Goal { ..goal, needs_margin: false }
-  singular = lesser.round(blanked.rows)
-  if matrices.is_above(roomiest, margin) and goal.make_room(roomiest) is some(found) {
+  goal = Goal { original, repaired: blanked, trust, locked, places, needs_margin: false, cutoff }
+  goal.by_parts_of(blanked, (part, members) => part.without_small(tables.among(plain, members)))
+}
+
+fn Goal.without_small(self, plain: Table) -> Table? {
+  if @round(@repaired.rows) is some(rounded) { return rounded }
+  roomiest = room.roomiest(plain, @locked, decimals.step(@places))
+  lesser = Goal { ..self, needs_margin: false }
+  singular = lesser.round(@repaired.rows)
+  if matrices.is_above(roomiest, margin) and @make_room(roomiest) is some(found) {
     // The margin isn't worth raising an entry that could be zero.
-    if singular is none or blanking.keeps_zeros(blanked, found) { return found }
+    if singular is none or blanking.keeps_zeros(@repaired, found) { return found }
   }
 
   singular else lesser.make_room(roomiest)
@@ -263,6 +303,13 @@ fn blend(start: Matrix, end: Matrix, share: F64) -> Matrix {
 // the goal.
 fn Goal.round(self, rows: Matrix) -> Table? {
   claim @allows(result)
+  claim if result is some(found) {
+    every i in 0..found.rows.size {
+      every j in 0..i {
+        @locked.requires(i, j) or rows[i][j] != 0.0 or found.rows[i][j] == 0.0
+      }
+    }
+  }
 
   // The second form would do for both, but it's slower.
   nearest = if @cutoff == 0.0 {

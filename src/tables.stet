@@ -116,6 +116,13 @@ pub fn from_lower_half(labels: [Text], matrix: [List<F64>]) -> Table {
   Table { labels, rows }
 }
 
+// The table of just the variables at these positions, which have to differ.
+pub fn among(source: Table, members: [Int]) -> Table {
+  labels = members.map(i => source.labels[i])
+  check_labels(labels) catch _ { panic("the members differ") }
+  from_lower_half(labels, matrices.submatrix(source.rows, members))
+}
+
 // Returns the correlation of two variables, or none if the table lacks one of them.
 pub fn Table.get(self, first: Str, second: Str) -> F64? {
   @rows[try @labels.find(first)][try @labels.find(second)]

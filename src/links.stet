@@ -1,0 +1,66 @@
+// Finds the sets of variables that are linked to each other, directly or through others.
+
+import ./locks { Cell }
+import ./tables { Table }
+
+// Returns each variable's root, which is the first variable of its set.
+pub fn roots(size: Size, links: [Cell]) -> List<Int> {
+  claim result.size == size
+  claim every group: Set<Int> {
+    if none_leave(links, group) { has_own_roots(group, result) }
+  }
+
+  var found = List.filled_by(size, i => i)
+  for (i, j) in links {
+    invariant found.size == size
+    invariant every group: Set<Int> {
+      if none_leave(links, group) { has_own_roots(group, found) }
+    }
+
+    (earlier, later) = (min(found[i], found[j]), max(found[i], found[j]))
+    if earlier != later {
+      found = found.map(root => if root == later { earlier } else { root })
+    }
+  }
+
+  found
+}
+
+pub spec fn none_leave(links: [Cell], group: Set<Int>) -> Bool {
+  every (i, j) in links { group.has(i) == group.has(j) }
+}
+
+// Whether a group is made of whole sets.
+pub spec fn has_own_roots(group: Set<Int>, found: [Int]) -> Bool {
+  every i, root in found { group.has(i) == group.has(root) }
+}
+
+// The roots of a table's parts, which have only zeros between them.
+pub fn roots_of_parts(source: Table) -> List<Int> {
+  claim result.size == source.rows.size
+  claim every group: Set<Int> {
+    if tables.is_unrelated(source, group) { has_own_roots(group, result) }
+  }
+
+  var related = List<Cell>()
+  for i, row in source.rows {
+    invariant every group: Set<Int> {
+      if tables.is_unrelated(source, group) { none_leave(related, group) }
+    }
+
+    for j in 0..i {
+      invariant every group: Set<Int> {
+        if tables.is_unrelated(source, group) { none_leave(related, group) }
+      }
+
+      if row[j] != 0.0 { related.push((i, j)) }
+    }
+  }
+
+  roots(source.rows.size, related)
+}
+
+// Lists each set's members in order, given each variable's root.
+pub fn sets(found: [Int]) -> List<List<Int>> {
+  List.filled_by(found.size, i => i).group_by(i => found[i]).values()
+}
