@@ -6,6 +6,7 @@ import ./src/blanking
 import ./src/decimals
 import ./src/explain
 import ./src/failures
+import ./src/links
 import ./src/locks as locking
 import ./src/rounding
 import ./src/search
@@ -74,6 +75,8 @@ pub fn repair(
       }
     }
   }
+
+  claim if fails :impossible_locks(named) { links.are_linked(original.labels, named) }
 
   spec is_trust_usable = every label, weight in trust {
     original.labels.has(label) and weight.is_finite() and weight > 0.0

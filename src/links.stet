@@ -1,7 +1,7 @@
 // Finds the sets of variables that are linked to each other, directly or through others.
 
 import ./locks { Cell }
-import ./tables { Table }
+import ./tables { Pair, Table }
 
 // Returns each variable's root, which is the first variable of its set.
 pub fn roots(size: Size, links: [Cell]) -> List<Int> {
@@ -63,4 +63,20 @@ pub fn roots_of_parts(source: Table) -> List<Int> {
 // Lists each set's members in order, given each variable's root.
 pub fn sets(found: [Int]) -> List<List<Int>> {
   List.filled_by(found.size, i => i).group_by(i => found[i]).values()
+}
+
+// Whether the pairs are all linked through variables that they share. That's so if every group of
+// variables that splits no pair has all of the pairs, or none.
+pub spec fn are_linked(labels: [Text], pairs: [Pair]) -> Bool {
+  every group: Set<Int> {
+    if every pair in pairs { is_in(group, labels, pair.first) == is_in(group, labels, pair.second) } {
+      every a in pairs {
+        every b in pairs { is_in(group, labels, a.first) == is_in(group, labels, b.first) }
+      }
+    }
+  }
+}
+
+spec fn is_in(group: Set<Int>, labels: [Text], label: Str) -> Bool {
+  labels.find(label) is some(i) and group.has(i)
 }

@@ -1,7 +1,9 @@
 import correlation { Pair, RepairError, Table, publish, repair }
+import random
 import /src/matrices
+import /src/reference
 import /src/samples { beside, labeled, lower }
-import ./publish as publishing { pairs_at }
+import ./publish as publishing { has_lock, pairs_at }
 
 // The locks that a repair names as impossible, if it does. Publishing has to name the same ones.
 fn named_by(original: Table, locks: [Pair]) -> List<Pair>? {
@@ -49,4 +51,90 @@ test "unrelated locks at 1 aren't named along with an impossible ring" {
   for _ in 0..20 { original = beside(original, lower([[1.0]])) }
   copies = pairs_at(List.filled_by(20, k => (4 + 2 * k, 5 + 2 * k)))
   expect named_by(original, ring + copies) == ring
+}
+
+fn are_linked(pairs: [Pair]) -> Bool {
+  var reached = Set.of([pairs[0].first])
+  for _ in pairs {
+    for pair in pairs {
+      if reached.has(pair.first) or reached.has(pair.second) {
+        reached.extend([pair.first, pair.second])
+      }
+    }
+  }
+
+  pairs.all(pair => reached.has(pair.first))
+}
+
+// Every list of one lock that's impossible, or if there are none, of three among three variables.
+fn plain_mistakes(original: Table, locks: [Pair]) -> List<List<Pair>> {
+  size = original.rows.size
+  var singles = List<List<Pair>>(), triples = List<List<Pair>>()
+  for i in 0..size {
+    for j in i + 1..size {
+      if has_lock(original, locks, i, j) and not can_hold(original, [i, j]) {
+        singles.push(pairs_at([(i, j)]))
+      }
+
+      for k in j + 1..size {
+        cells = [(i, j), (i, k), (j, k)]
+        is_locked = cells.all(((a, b)) => has_lock(original, locks, a, b))
+        if is_locked and not can_hold(original, [i, j, k]) { triples.push(pairs_at(cells)) }
+      }
+    }
+  }
+
+  if singles.is_empty() { triples } else { singles }
+}
+
+fn can_hold(original: Table, members: [Int]) -> Bool {
+  reference.is_above(matrices.submatrix(original.rows, members), -1e-13 * F64(original.rows.size))
+}
+
+test "the named locks are the plainest mistake, are linked, and can't hold together" (seed: u32) {
+  set_time_limit(120s)
+  var rng = random.new(seed)
+  values = [-1.0, -0.9, -0.9, 0.5, 0.8, 0.9, 0.9, 1.0]
+  entries = matrices.build(10, (i, j) => if i == j {
+    1.0
+  } else if rng.chance(0.02) {
+    1.5
+  } else {
+    values[rng.below(8)]
+  })
+
+  original = labeled(matrices.mirrored(entries))
+
+  // There are two rings of four and a pair, and sometimes more locks, which may join them.
+  share = [0.0, 0.03, 0.4][rng.below(3)]
+  locks = samples.mix(
+    original,
+    original,
+    (i, j) => (i / 4 == j / 4 and (i + j) % 2 == 1) or rng.chance(share),
+  ).locks
+  plainest = plain_mistakes(original, locks)
+  named = named_by(original, locks) else {
+    expect plainest.is_empty()
+    return
+  }
+
+  expect plainest.is_empty() or plainest.has(named)
+  expect are_linked(named)
+  free = samples.mix(original, original, (i, j) => has_lock(original, named, i, j)).free
+  expect reference.verdict(original.rows, free) == :impossible
+}
+
+test "locks that are only off by the table's allowance for rounding aren't named" {
+  nearly = each(lower([[1.0 + 6e-13], [0.0, 0.0]]), lower([[-0.5], [-0.5, -0.5 - 9e-13]]))
+  original = beside(nearly, lower([[0.9], [0.0, 0.9], [-0.9, 0.0, 0.9]]))
+  ring = pairs_at([(3, 4), (3, 6), (4, 5), (5, 6)])
+  _ = repair(
+    original,
+    locks: pairs_at([(0, 1), (0, 2), (1, 2)]) + ring,
+  ) catch :impossible_locks(named) {
+    expect named == ring
+    return
+  }
+
+  panic("the ring was kept")
 }
