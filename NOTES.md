@@ -25,6 +25,8 @@
 10. Each correlation in a published table is zero, is locked, or is at least the cutoff in size.
 11. A group of variables that's unrelated to the rest stays unrelated when it's published. If it has
     the margin and needs no change itself, it gets none.
+12. The locks that are named as impossible can't hold together, and are all linked through shared
+    variables.
 
 ## Other rules
 - A table is noticeably nearer if it saves over 0.1% of the distance (the root of the cost), and of
@@ -41,7 +43,8 @@
 - A change names its pair in the table's order, and every entry that moved at all is listed.
 - A conflict ignores trust and locks. Its weights apply to standardized variables and their squares
   add up to 1. The heaviest is first and positive, and any below 1e-9 is left out.
-- The locks that are named as impossible can't hold together, but may not be the fewest that can't.
+- If several single locks are impossible, or several threes, the first in the table's order is named.
+  Those are found before any round, so even with a `max_rounds` of 0.
 - If variables whose pairs are all locked have a combination with a variance of at most 1e-7, it may
   be treated as uncorrelated with the rest. That can leave entries slightly off the nearest table's,
   typically by under 1e-3.

@@ -83,6 +83,8 @@ With a cutoff of 0.05:
 | `:impossible_locks(pairs)` | No valid table can keep those locks. |
 | `:not_converged(rounds)` | It found neither a contradiction nor a repair that passed its checks. Either it used up `max_rounds`, which is 10,000 by default, or rounding or overflow stopped it. A repair may still exist. |
 
+If a lock is impossible by itself, just one such lock is named. Otherwise, if the three locks among some three variables can't hold together, just three such locks are named. Otherwise the named locks are all linked through variables that they share, but they needn't be the fewest.
+
 A repair typically takes 10 to 100 rounds, each cubic in n. In bench/main.stet, 100 variables took 0.02 s, 500 took 2 s and 1,000 took 14 s. Locking a quarter of the variables under uneven trust took up to ten times as long.
 
 ## When it doesn't settle

@@ -48,7 +48,7 @@ pub data Findings {
 // Fails if a group is itself invalid.
 pub fn examine(original: Table, locked: Locks, groups: [List<Int>], pinning: Pinning) -> Findings
     fails RepairError {
-  claim if fails :impossible_locks(named) { locked.include(original.labels, named) }
+  claim if fails :impossible_locks(named) { locked.allow_blame(original.labels, named) }
 
   size = original.rows.size
   var found = List<List<Eigenpair>>(), limit = most_pinned_variance, has_thin = false

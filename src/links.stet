@@ -10,12 +10,12 @@ pub fn roots(size: Size, links: [Cell]) -> List<Int> {
     if none_leave(links, group) { has_own_roots(group, result) }
   }
 
+  claim are_reached(result, links)
+
   var found = List.filled_by(size, i => i)
   for (i, j) in links {
     invariant found.size == size
-    invariant every group: Set<Int> {
-      if none_leave(links, group) { has_own_roots(group, found) }
-    }
+    invariant are_reached(found, links)
 
     (earlier, later) = (min(found[i], found[j]), max(found[i], found[j]))
     if earlier != later {
@@ -26,8 +26,23 @@ pub fn roots(size: Size, links: [Cell]) -> List<Int> {
   found
 }
 
+// Whether no link has just one of its ends in the group.
 pub spec fn none_leave(links: [Cell], group: Set<Int>) -> Bool {
   every (i, j) in links { group.has(i) == group.has(j) }
+}
+
+// The same, for just the links of the set that has this root.
+pub spec fn none_leave_at(root: Int, found: [Int], links: [Cell], group: Set<Int>) -> Bool {
+  every (i, j) in links { found.get(i) != root or group.has(i) == group.has(j) }
+}
+
+// Whether each set's own links lead from its members to its root.
+spec fn are_reached(found: [Int], links: [Cell]) -> Bool {
+  every group: Set<Int> {
+    every i, root in found {
+      if none_leave_at(root, found, links, group) { group.has(i) == group.has(root) }
+    }
+  }
 }
 
 // Whether a group is made of whole sets.
@@ -69,9 +84,13 @@ pub fn sets(found: [Int]) -> List<List<Int>> {
 // variables that splits no pair has all of the pairs, or none.
 pub spec fn are_linked(labels: [Text], pairs: [Pair]) -> Bool {
   every group: Set<Int> {
-    if every pair in pairs { is_in(group, labels, pair.first) == is_in(group, labels, pair.second) } {
+    if every pair in pairs {
+      is_in(group, labels, pair.first) == is_in(group, labels, pair.second)
+    } {
       every a in pairs {
-        every b in pairs { is_in(group, labels, a.first) == is_in(group, labels, b.first) }
+        every b in pairs {
+          is_in(group, labels, a.first) == is_in(group, labels, b.first)
+        }
       }
     }
   }

@@ -1,5 +1,6 @@
 // The entries that have to keep their values, by position.
 
+import ./links
 import ./matrices { Matrix }
 import ./tables { Pair, Table }
 
@@ -19,6 +20,8 @@ pub fn Locks.requires(self, i: Int, j: Int) -> Bool {
 
 // Lists the required entries in both halves of a table.
 pub fn Locks.required_cells(self, size: Size) -> List<Cell> {
+  claim every (i, j) in result { @requires(i, j) }
+
   var cells = List<Cell>()
   for i in 0..size {
     for j in 0..size {
@@ -27,6 +30,13 @@ pub fn Locks.required_cells(self, size: Size) -> List<Cell> {
   }
 
   cells
+}
+
+// Lists the locked entries above the diagonal, in order.
+pub fn Locks.upper_cells(self, size: Size) -> List<Cell> {
+  claim every (i, j) in result { i < j and @requires(i, j) }
+
+  @required_cells(size).filter(((i, j)) => i < j)
 }
 
 // The locks among the variables at these positions, by their places in that list.
@@ -63,8 +73,13 @@ pub spec fn Locks.are_kept(self, original: Table, repaired: Table) -> Bool {
   }
 }
 
+// What has to be true of any locks that a search names as impossible.
+pub spec fn Locks.allow_blame(self, labels: [Text], named: [Pair]) -> Bool {
+  @include(labels, named) and links.are_linked(labels, named)
+}
+
 // Whether each of these is a locked pair of two different variables.
-pub spec fn Locks.include(self, labels: [Text], pairs: [Pair]) -> Bool {
+spec fn Locks.include(self, labels: [Text], pairs: [Pair]) -> Bool {
   every pair in pairs {
     labels.find(pair.first) is some(i)
       and labels.find(pair.second) is some(j)

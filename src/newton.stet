@@ -51,7 +51,7 @@ pub fn nearest(
   max_rounds: Size,
 ) -> (Table, Int) fails RepairError {
   claim if succeeds { locked.allow_repair(original, result.0) }
-  claim if fails :impossible_locks(named) { locked.include(original.labels, named) }
+  claim if fails :impossible_locks(named) { locked.allow_blame(original.labels, named) }
 
   size = original.rows.size
   var correction = List.filled(locked.required_cells(size).size, 0.0), round = rounds_used

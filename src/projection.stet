@@ -61,7 +61,7 @@ pub data Projected {
 
 pub fn Problem.new(original: Table, trust: [F64], locked: Locks, pinning: groups.Pinning) -> Problem
     fails RepairError {
-  claim if fails :impossible_locks(named) { locked.include(original.labels, named) }
+  claim if fails :impossible_locks(named) { locked.allow_blame(original.labels, named) }
 
   size = original.rows.size
   locked_groups = groups.locked_groups(locked, size)

@@ -27,8 +27,9 @@ type Closest { projected: Projected, round: Int }
 pub fn nearest(original: Table, trust: [F64], locked: Locks, max_rounds: Size) -> (Table, Int)
     fails RepairError {
   claim if succeeds { locked.allow_repair(original, result.0) }
-  claim if fails :impossible_locks(named) { locked.include(original.labels, named) }
+  claim if fails :impossible_locks(named) { locked.allow_blame(original.labels, named) }
 
+  if blame.plain_mistake(original, locked) is some(pairs) { fail :impossible_locks(pairs) }
   if forced.with_forced_entries(original, locked) is some((filled, more_locks)) {
     // A failure here could blame locks that the caller never set, so the search below names them.
     { return solve(filled, trust, more_locks, max_rounds) } catch :impossible_locks(_) {}
@@ -40,7 +41,7 @@ pub fn nearest(original: Table, trust: [F64], locked: Locks, max_rounds: Size) -
 fn solve(original: Table, trust: [F64], locked: Locks, max_rounds: Size) -> (Table, Int)
     fails RepairError {
   claim if succeeds { locked.allow_repair(original, result.0) }
-  claim if fails :impossible_locks(named) { locked.include(original.labels, named) }
+  claim if fails :impossible_locks(named) { locked.allow_blame(original.labels, named) }
 
   problem = Problem(original, trust, locked, :nearly_flat)
   var used = 0
@@ -86,7 +87,7 @@ fn attempt(
   max_rounds: Size,
 ) -> (Table, Int) fails RepairError {
   claim if succeeds { locked.allow_repair(original, result.0) }
-  claim if fails :impossible_locks(named) { locked.include(original.labels, named) }
+  claim if fails :impossible_locks(named) { locked.allow_blame(original.labels, named) }
 
   found = alternate(problem, original, locked, rounds_used, max_rounds)
   if problem.has_thin_locks and trust.min() != trust.max() {
@@ -106,7 +107,7 @@ fn alternate(
   max_rounds: Size,
 ) -> (Table, Int) fails RepairError {
   claim if succeeds { locked.allow_repair(original, result.0) }
-  claim if fails :impossible_locks(named) { locked.include(original.labels, named) }
+  claim if fails :impossible_locks(named) { locked.allow_blame(original.labels, named) }
 
   var correction = problem.no_correction(), steps = Accelerator(), round = rounds_used
   var closest: Closest? = none
@@ -149,7 +150,7 @@ fn polish(
   max_rounds: Size,
 ) -> (Table, Int) fails RepairError {
   claim if succeeds { locked.allow_repair(original, result.0) }
-  claim if fails :impossible_locks(named) { locked.include(original.labels, named) }
+  claim if fails :impossible_locks(named) { locked.allow_blame(original.labels, named) }
 
   var rows = locked.restore(original, start.matrix).rows
   for round in rounds_used + 1..=max_rounds {

@@ -36,7 +36,7 @@ fn inverse_of(rows: Matrix, least: F64, step: F64) -> Matrix {
 
 fn relieve(edit errors: Matrix, inverse: Matrix, locked: Locks, step: F64) {
   size = errors.size
-  linked = locked.required_cells(size).filter(((j, k)) => j < k)
+  linked = locked.upper_cells(size)
   for _ in 0..most_sweeps {
     var has_moved = false
     for i in 0..size {
