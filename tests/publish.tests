@@ -227,7 +227,7 @@ test "the README's table keeps its lock and stays near, though its rounded repai
   expect has_margin(published) and cost(original, published, weights) <= 0.231
 }
 
-fn expect_margin_within(steps: F64, original: Table, places: Int, locks: [Pair] = []) {
+pub fn expect_margin_within(steps: F64, original: Table, places: Int, locks: [Pair] = []) {
   published = checked(original, places, locks: locks).table
   expect has_margin(published)
   expect excess(original, published, places, original.rows.map(_ => 1.0), locks) <= steps
