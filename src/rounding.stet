@@ -4,6 +4,7 @@
 // moved inward first, by as little as will do.
 
 import ./blanking { Cutoff }
+import ./clusters
 import ./decimals { Places }
 import ./links
 import ./locks { Locks }
@@ -20,6 +21,12 @@ const margin = 5e-9
 // Each try moves this many times as far as the last, but adds at most this share of the whole way.
 const growth = 1.25
 const longest_stride = 0.03
+
+// A floor takes at most half of what the roomiest table has, and at best that's the identity.
+const most_room = 0.5
+
+// If rounding needs more room than that, the variables are sorted into this many clusters.
+const cluster_counts = [2, 4, 8, 16, 32]
 
 // Making room for a cutoff's zeros takes at most this many stages, and each asks for this many
 // times as much room as the last.
@@ -193,6 +200,7 @@ fn Goal.search(self, roomiest: Matrix) -> Table? {
 
   // Rounding typically lowers an eigenvalue by a little over half of this.
   var wanted = F64(roomiest.size).sqrt() * step
+  is_coarse = wanted >= most_room
   loop {
     invariant @allows(best)
 
@@ -205,11 +213,19 @@ fn Goal.search(self, roomiest: Matrix) -> Table? {
       last_excess = excess
     }
 
-    if wanted >= 0.5 { break }
+    if wanted >= most_room { break }
     wanted *= 4.0
   }
 
   if not @is_within_a_step(best) { best = @nearer(best, @blend_toward(@uniform())) }
+  if is_coarse and not @is_within_a_step(best) {
+    for count in cluster_counts {
+      invariant @allows(best)
+
+      best = @nearer(best, @round(clusters.near_table(@repaired.rows, count, @places)))
+    }
+  }
+
   best else @steer_toward(roomiest, roomiest)
 }
 
