@@ -3,7 +3,7 @@ import random
 import /src/decimals { Places }
 import /src/matrices
 import /src/reference
-import /src/samples { labeled, triangle }
+import /src/samples { labeled, lower, triangle }
 import ./publish as publishing { checked, excess, has_lock, has_margin, pairs_at, trusting }
 
 test "a small correlation is published as a zero that isn't negative" {
@@ -304,4 +304,18 @@ test "a singular block of locks doesn't cost the other variables their correlati
   for i in 3..40 {
     for j in 3..i { expect (rows[i][j] - plain[i][j]).abs() <= 0.1 }
   }
+}
+
+// With equal trust.
+fn typical_change(original: Table, changed: Table) -> F64 {
+  size = original.rows.size
+  (publishing.cost(original, changed, List.filled(size, 1.0)) / F64(size * (size - 1) / 2)).sqrt()
+}
+
+test "an exact zero that the locks allow stays beside a lock at 1" {
+  original = lower([[0.7], [0.7, 0.0], [0.3, 0.2, 0.04], [1.0, 0.7, 0.7, 0.3]])
+  locks = pairs_at([(0, 1), (0, 2), (0, 4)])
+  published = checked(original, each(2..=8), locks: locks, cutoff: 0.05).table
+  expect published.rows[1][2] == 0.0 and published.rows[2][3] == 0.0
+  expect typical_change(original, published) <= 0.025
 }
