@@ -319,3 +319,42 @@ test "an exact zero that the locks allow stays beside a lock at 1" {
   expect published.rows[1][2] == 0.0 and published.rows[2][3] == 0.0
   expect typical_change(original, published) <= 0.025
 }
+
+// Adds a variable that's locked to this one at 1 or -1.
+fn add_copy(edit original: Table, edit locks: List<Pair>, source: Int, sign: F64) {
+  size = original.rows.size
+  half = List.filled_by(size - 1, i => copy original.rows[i + 1][..i + 1])
+  original = lower(half + [original.rows[source].map(entry => sign * entry)])
+  locks.extend(pairs_at([(source, size)]))
+}
+
+test "adding locked copies to a valid table never costs a zero" (seed: u32, places: Places) {
+  set_time_limit(120s)
+  var rng = random.new(seed)
+  size = rng.between(4, 7)
+  cutoff = [0.05, 0.15, 0.3][rng.below(3)]
+  var original = publish(samples.guessed(edit rng, size), places).table
+  var locks = samples.mix(
+    original,
+    original,
+    (i, j) => original.rows[i][j].abs() >= 0.4 and rng.chance(0.7),
+  ).locks
+  alone = publish(
+    original,
+    places,
+    locks: locks,
+    cutoff: cutoff,
+  ).table catch PublishError.no_table_found(_) {
+    return
+  }
+
+  for _ in 0..3 {
+    add_copy(edit original, edit locks, rng.below(original.rows.size), [1.0, -1.0][rng.below(2)])
+    rows = checked(original, places, locks: locks, cutoff: cutoff).table.rows
+    for i, row in alone.rows {
+      for j, entry in row {
+        if entry == 0.0 and original.rows[i][j].abs() < cutoff { expect rows[i][j] == 0.0 }
+      }
+    }
+  }
+}
