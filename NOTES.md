@@ -57,5 +57,7 @@
 - Publishing only changes a table to a singular one if it found none with the margin. But if just
   setting the small entries to zero leaves a valid table, none of them is raised to gain the margin.
   Both hold for each unrelated group, so one gets the margin even if another's locks rule that out.
+- In making room for a cutoff's zeros, variables that are locked at 1 or -1 count as one, with the
+  highest trust among them.
 - A table that's far from the repair under tight locks is published, and not refused.
 - In publishing, `max_rounds` only limits the repair. The search that follows has fixed limits.

@@ -5,6 +5,7 @@
 
 import ./blanking { Cutoff }
 import ./clusters
+import ./copies { Copies }
 import ./decimals { Places }
 import ./links
 import ./locks { Locks }
@@ -137,15 +138,29 @@ pub fn without_small(
 
 fn Goal.without_small(self, plain: Table) -> Table? {
   if @round(@repaired.rows) is some(rounded) { return rounded }
-  roomiest = room.roomiest(plain, @locked, decimals.step(@places))
   lesser = Goal { ..self, needs_margin: false }
   singular = lesser.round(@repaired.rows)
+  if copies.find(plain, @locked) is some(copied) {
+    found = singular else lesser.without_copies(plain, copied)
+    if found is not none { return found }
+  }
+
+  roomiest = room.roomiest(plain, @locked, decimals.step(@places))
   if matrices.is_above(roomiest, margin) and @make_room(roomiest) is some(found) {
     // The margin isn't worth raising an entry that could be zero.
     if singular is none or blanking.keeps_zeros(@repaired, found) { return found }
   }
 
   singular else lesser.make_room(roomiest)
+}
+
+// Searches as if there were no copies, so that adding one can't cost a zero.
+fn Goal.without_copies(self, plain: Table, copied: Copies) -> Table? {
+  (original, trust) = (copied.merge(plain), copied.merge_trust(@trust))
+  locked = copied.merge_locks(@locked)
+  repaired = blanking.blank(original, locked, @cutoff)
+  merged = Goal { ..self, original, repaired, trust, locked, needs_margin: true }
+  @round(copied.expand(try merged.without_small(original)))
 }
 
 // With no locks, blending ends at the identity, so this can't fail.
