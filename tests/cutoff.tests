@@ -358,3 +358,33 @@ test "adding locked copies to a valid table never costs a zero" (seed: u32, plac
     }
   }
 }
+
+test "a lock at 0.999 doesn't cost the large correlations that needn't move" {
+  original = lower([[0.999], [0.04, 0.08], [0.8, 0.8, 0.06]])
+  rows = checked(original, each(3..=8), locks: pairs_at([(0, 1)]), cutoff: 0.05).table.rows
+  expect rows[0][2] == 0.0 and rows[1][2] == 0.0
+  expect 0.78 <= rows[0][3] <= 0.82 and 0.78 <= rows[1][3] <= 0.82
+}
+
+test "nor does a singular block of locks" {
+  original = lower([[0.6], [0.8, 0.0], [0.75, 0.0, 0.25], [-0.25, 0.25, 0.25, -0.25]])
+  published = checked(original, 2, locks: pairs_at([(0, 1), (0, 2), (1, 2)]), cutoff: 0.05).table
+  expect published.rows[2][4] == 0.0 and typical_change(original, published) <= 0.19
+}
+
+// Tests that the zeros are kept, and add at most half of the cutoff to the typical change.
+fn expect_cheap_zeros(mixed: samples.Mixed, places: Int, cutoff: F64) {
+  plain = publish(mixed.table, places, locks: mixed.locks).table
+  published = checked(mixed.table, places, locks: mixed.locks, cutoff: cutoff).table
+  expect keeps_zeros(blanked(plain, mixed.locks, cutoff), published)
+  expect typical_change(mixed.table, published) - typical_change(mixed.table, plain) <= cutoff / 2.0
+}
+
+test "a cutoff costs expert tables little beside a lock at 0.999" {
+  set_time_limit(120s)
+  var rng = random.new(1)
+  for _ in 0..100 {
+    mixed = samples.mix(lower([[0.999]]), samples.expert(edit rng, 12), (i, _) => i < 2)
+    expect_cheap_zeros(mixed, 3, 0.05)
+  }
+}
