@@ -388,3 +388,31 @@ test "a cutoff costs expert tables little beside a lock at 0.999" {
     expect_cheap_zeros(mixed, 3, 0.05)
   }
 }
+
+// Every pair of this many variables has the same correlation.
+fn alike(size: Size, entry: F64) -> Table {
+  labeled(matrices.build(size, (i, j) => if i == j { 1.0 } else { entry }))
+}
+
+test "so it does beside tight or singular locks of every kind, at any places that they fit" {
+  set_time_limit(120s)
+  (block, least_places) = each(
+    (alike(2, 0.98), 2),
+    (alike(2, 0.998), 3),
+    (alike(2, -0.999), 3),
+    (alike(2, 0.99999), 5),
+    (alike(4, 0.999), 3),
+    (alike(4, 1.0), 2),
+    (samples.beside(alike(2, 0.99), alike(2, 0.999)), 3),
+    (triangle(0.6, 0.8, 0.0), 2),
+    (triangle(0.5, 0.5, -0.5), 2),
+    (triangle(0.96, -0.28, 0.0), 3),
+  )
+
+  var rng = random.new(1)
+  for _ in 0..40 {
+    size = rng.between(6, 16)
+    mixed = samples.mix(block, samples.expert(edit rng, size), (i, _) => i < block.rows.size)
+    expect_cheap_zeros(mixed, rng.between(least_places, 8), [0.05, 0.1, 0.2][rng.below(3)])
+  }
+}
