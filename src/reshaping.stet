@@ -10,14 +10,10 @@
 
 import ./blanking { Cutoff }
 import ./decimals { Places }
-import ./eigen
+import ./eigen { Eigenpair }
 import ./locks { Locks }
 import ./matrices { Matrix }
 import ./steering
-
-// A combination that the locks leave less variance than this is kept unrelated to the rest, since
-// the rounds would approach that far too slowly.
-const least_open_variance = 1e-3
 
 const rounds_per_stage = 30
 
@@ -30,7 +26,9 @@ pub type Reshaping {
   cutoff: Cutoff,
   // Each variable's trust, over the median.
   weights: List<F64>,
-  // An orthonormal basis of the directions that have room, if some don't.
+  // These combinations keep their variance in the roomiest table, and stay unrelated to the rest.
+  closed: List<Eigenpair>,
+  // An orthonormal basis of the other directions, if some are closed.
   open: Matrix?,
   // A free entry is pulled back toward where it started by this times its pair's weight, which
   // counts up to a limit. Both fall with each stage, so that even trusted entries give way in the
@@ -43,6 +41,25 @@ pub type Reshaping {
   pressure: Matrix,
 }
 
+// How many of the roomiest table's lowest combinations to close, for each of up to three searches.
+// The rounds are far too slow to keep a combination's correlations within a tiny variance, but
+// closing it takes away room that the zeros may need.
+pub fn closed_counts(roomiest: Matrix, cutoff: Cutoff) -> List<Int> {
+  // Closing those up to this variance usually does.
+  tiny = 1e-3
+
+  // Up to this one, two entries may have to be closer than zero is to the cutoff, or nearly so.
+  tight = (2.0 * cutoff * cutoff).clamp(5e-3, 0.5)
+
+  // Up to this one, there's no room to lose.
+  flat = 1e-9
+
+  pairs = eigen.decompose(roomiest)
+  var counts = List<Int>()
+  for limit in [tiny, tight, flat] { counts.push_unique(pairs.count(pair => pair.value <= limit)) }
+  counts
+}
+
 pub fn Reshaping.new(
   blanked: Matrix,
   roomiest: Matrix,
@@ -50,10 +67,11 @@ pub fn Reshaping.new(
   held: Locks,
   places: Places,
   cutoff: Cutoff,
+  closed_count: Int,
 ) -> Reshaping {
   size = trust.size
   median = trust.sorted()[size / 2]
-  open = eigen.decompose(roomiest).filter(pair => pair.value > least_open_variance)
+  pairs = eigen.decompose(roomiest)
   Reshaping {
     blanked,
     roomiest,
@@ -62,7 +80,8 @@ pub fn Reshaping.new(
     cutoff,
     // Without these limits, a product of two could be zero times infinity.
     weights: trust.map(weight => (weight / median).clamp(1e-100, 1e100)),
-    open: if open.size < size { open.map(pair => pair.vector) } else { none },
+    closed: pairs[..closed_count],
+    open: if closed_count > 0 { pairs[closed_count..].map(pair => pair.vector) } else { none },
     roomy: blanked,
     allowed: blanked,
     pressure: matrices.build(size, (_, _) => 0.0),
@@ -71,13 +90,22 @@ pub fn Reshaping.new(
 
 // Runs one stage, which heads for a table that's above the floor.
 pub fn Reshaping.advance(edit self, floor: Matrix) {
+  base = @with_closed(floor)
   for _ in 0..rounds_per_stage {
-    @make_room(floor)
+    @make_room(base)
     @allow_entries()
   }
 
   @pull *= 0.5
   @most_weight *= 0.4
+}
+
+// A round adds nothing to a closed combination, so its floor has to be all of its variance.
+fn Reshaping.with_closed(self, floor: Matrix) -> Matrix {
+  basis = @open else return floor
+  open_part = matrices.in_basis(matrices.in_basis(floor, basis), matrices.transposed(basis))
+  closed_part = eigen.compose(floor.size, @closed, variance => variance)
+  matrices.build(floor.size, (i, j) => open_part[i][j] + closed_part[i][j])
 }
 
 fn Reshaping.make_room(edit self, floor: Matrix) {

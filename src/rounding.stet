@@ -181,13 +181,28 @@ fn Goal.hold_zeros(self, start: Matrix, roomiest: Matrix) -> Table? {
   claim @allows(result)
 
   var held = blanking.with_cells_below(@locked, start, @cutoff)
+  closed_counts = reshaping.closed_counts(roomiest, @cutoff)
   for _ in 0..most_tries {
-    var shape = Reshaping(start, roomiest, @trust, held, @places, @cutoff)
-    if @reshape(edit shape, roomiest) is some(found) { return found }
-    held = try shape.held_after_release(@locked)
+    var best: Table? = none, fewer: Locks? = none
+    for count in closed_counts {
+      invariant @allows(best)
+
+      var shape = Reshaping(start, roomiest, @trust, held, @places, @cutoff, count)
+      best = @nearer(best, @reshape(edit shape, roomiest))
+      if best is some(found) and @is_slight(start, found) { break }
+      fewer = shape.held_after_release(@locked)
+    }
+
+    if best is not none { return best }
+    held = try fewer
   }
 
   none
+}
+
+// An entry can have to jump the cutoff's gap, so it's not worth searching on to save twice that.
+fn Goal.is_slight(self, start: Matrix, found: Table) -> Bool {
+  matrices.largest_difference(start, found.rows) <= 2.0 * @cutoff
 }
 
 fn Goal.reshape(self, edit shape: Reshaping, roomiest: Matrix) -> Table? {
