@@ -72,12 +72,16 @@ pub fn nearest(entry: F64, places: Places, cutoff: Cutoff) -> F64 {
 
   rounded = decimals.nearest(entry, places)
   if not (rounded.abs() < cutoff) { return rounded }
-  least = least_size(places, cutoff)
+  nearest_edge(entry, least_size(places, cutoff))
+}
+
+// The nearest of zero, `least` and its negative.
+pub fn nearest_edge(entry: F64, least: F64) -> F64 {
   if entry > least / 2.0 { least } else if entry < -least / 2.0 { -least } else { 0.0 }
 }
 
 // The cutoff, rounded up to fit the places.
-fn least_size(places: Places, cutoff: Cutoff) -> F64 {
+pub fn least_size(places: Places, cutoff: Cutoff) -> F64 {
   claim not (result < cutoff)
 
   var least = decimals.nearest(cutoff, places)

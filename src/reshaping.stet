@@ -8,6 +8,7 @@
 // The zeros could be locked in a repair instead. But that's far slower, since there are so many,
 // and each repair lets more entries fall below the cutoff, until few are left.
 
+import ./aligning { Alignment }
 import ./blanking { Cutoff }
 import ./decimals { Places }
 import ./eigen { Eigenpair }
@@ -136,12 +137,21 @@ fn Reshaping.allow_entries(edit self) {
   }
 }
 
-// Another proposal, whose errors of rounding cancel. Steering knows nothing of the cutoff, so the
-// entries at the edges of the gap stay put.
+// Another proposal, whose entries keep the closed combinations unrelated to the rest.
+pub fn Reshaping.aligned(self) -> Matrix? { (try @alignment()).rounded() }
+
+fn Reshaping.alignment(self) -> Alignment? {
+  if @closed.is_empty() { return none }
+  Alignment(@roomy, @allowed, @closed, @held, @places, @cutoff)
+}
+
+// A third, whose errors of rounding cancel. Steering knows nothing of the cutoff, so the entries at
+// the edges of the gap stay put.
 pub fn Reshaping.steered(self, least: F64) -> Matrix {
+  in_line = @alignment()?.rows
   edge = @cutoff + decimals.step(@places)
-  fixed = blanking.with_cells_below(@held, @allowed, edge)
-  rows = matrices.build(@roomy.size, (i, j) => if fixed.requires(i, j) {
+  fixed = blanking.with_cells_below(@held, in_line else @allowed, edge)
+  rows = in_line else matrices.build(@roomy.size, (i, j) => if fixed.requires(i, j) {
     @allowed[i][j]
   } else {
     @roomy[i][j]

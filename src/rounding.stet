@@ -212,8 +212,9 @@ fn Goal.reshape(self, edit shape: Reshaping, roomiest: Matrix) -> Table? {
   var wanted = max(F64(roomiest.size).sqrt() * decimals.step(@places) / 4.0, @cutoff / 50.0)
   for _ in 0..most_stages {
     shape.advance(room.floor_for(roomiest, @trust, @least_eigenvalue(), wanted))
-    found = @round(shape.allowed) else @round(shape.steered(@least_eigenvalue()))
-    if found is not none { return found }
+    if @round(shape.allowed) is some(found) { return found }
+    if shape.aligned() is some(rows) and @round(rows) is some(found) { return found }
+    if @round(shape.steered(@least_eigenvalue())) is some(found) { return found }
     wanted *= room_growth
   }
 
