@@ -24,7 +24,7 @@ const most_partners = 3
 const most_steps = 12
 
 // Most tables settle well before this.
-const most_sweeps = 50
+const most_sweeps = 10
 
 pub type Alignment {
   held: read Locks,
@@ -108,12 +108,11 @@ fn Alignment.move_together(edit self, i: Int, j: Int, k: Int, step: F64, nearest
     return
   }
 
-  // If the second entry could follow exactly, this would be the first one's best value, and would
-  // save this much. So values beyond the reach save nothing.
+  // If the second entry could follow exactly, this would be the first one's best value. Going
+  // beyond the reach from there costs more than rounding the second one can.
   bend = first.bend - coupling * coupling / second.bend
   ideal = first.value - (first.slope - coupling * second.slope / second.bend) / bend
-  saving = bend * (ideal - first.value).powi(2) + second.slope.powi(2) / second.bend
-  reach = ((saving / bend).sqrt() / step).round().to_int_clamped(0, most_steps)
+  reach = ((second.bend / bend).sqrt() / 2.0).round().to_int_clamped(0, most_steps)
 
   // Zero is tried however far it is, since a row of zeros is always in line.
   var tried = List.filled_by(2 * reach + 1, m => nearest(nearest(ideal) + F64(m - reach) * step))

@@ -50,7 +50,7 @@ pub fn closed_counts(roomiest: Matrix, cutoff: Cutoff) -> List<Int> {
   tiny = 1e-3
 
   // Up to this one, two entries may have to be closer than zero is to the cutoff, or nearly so.
-  tight = (2.0 * cutoff * cutoff).clamp(5e-3, 0.5)
+  tight = (cutoff * cutoff).clamp(5e-3, 0.5)
 
   // Up to this one, there's no room to lose.
   flat = 1e-9

@@ -4,6 +4,7 @@ import math
 import ./accelerator { Accelerator }
 import ./eigen
 import ./groups
+import ./links
 import ./locks { Locks }
 import ./matrices { Matrix, add_multiple }
 import ./projection { Problem }
@@ -75,14 +76,22 @@ fn factors_of(rows: Matrix, variables: [Int]) -> Matrix {
   factors
 }
 
-// Leaves the variables that have locks unrelated to those that have none.
-pub fn with_locked_apart(rows: Matrix, locked: Locks) -> Matrix {
-  var has_lock = List.filled(rows.size, false)
-  for (i, j) in locked.required_cells(rows.size) {
-    if i != j { has_lock[i] = true }
+// Returns the table with each linked set of locked variables unrelated to the other sets, and then
+// unrelated to every other variable. A step that changes nothing is left out.
+pub fn with_locked_apart(rows: Matrix, locked: Locks) -> List<Matrix> {
+  roots = links.roots(rows.size, locked.upper_cells(rows.size))
+  has_lock = roots.map(root => roots.count(other => other == root) > 1)
+  var steps = List<Matrix>()
+  for most_locked in [1, 0] {
+    apart = matrices.build(rows.size, (i, j) => {
+      is_kept = roots[i] == roots[j] or Int(has_lock[i]) + Int(has_lock[j]) <= most_locked
+      if is_kept { rows[i][j] } else { 0.0 }
+    })
+
+    if apart != rows { steps.push_unique(apart) }
   }
 
-  matrices.build(rows.size, (i, j) => if has_lock[i] == has_lock[j] { rows[i][j] } else { 0.0 })
+  steps
 }
 
 // A floor for a table's eigenvalues, which is up to `wanted` above `least`. In no direction does it

@@ -160,6 +160,8 @@ fn Goal.without_copies(self, plain: Table, copied: Copies) -> Table? {
   locked = copied.merge_locks(@locked)
   repaired = blanking.blank(original, locked, @cutoff)
   merged = Goal { ..self, original, repaired, trust, locked, needs_margin: true }
+
+  // allow(may-not-terminate): a merged table has fewer variables.
   @round(copied.expand(try merged.without_small(original)))
 }
 
@@ -171,9 +173,11 @@ fn Goal.make_room(self, roomiest: Matrix) -> Table? {
 
   // Blending can lose every correlation, though only those with a few locked variables are stuck.
   blended = @blend_toward(roomiest)
-  apart = room.with_locked_apart(@repaired.rows, @locked)
-  if apart == @repaired.rows { return blended }
-  @nearer(blended, @hold_zeros(apart, roomiest))
+  for apart in room.with_locked_apart(@repaired.rows, @locked) {
+    if @hold_zeros(apart, roomiest) is some(found) { return @nearer(blended, found) }
+  }
+
+  blended
 }
 
 // The locks may not allow every zero, so each new try lets some go.
@@ -190,6 +194,9 @@ fn Goal.hold_zeros(self, start: Matrix, roomiest: Matrix) -> Table? {
       var shape = Reshaping(start, roomiest, @trust, held, @places, @cutoff, count)
       best = @nearer(best, @reshape(edit shape, roomiest))
       if best is some(found) and @is_slight(start, found) { break }
+
+      // Where the zeros need a closed combination's room, the rounds can overshoot a long way.
+      if count > 0 and best is some(found) { best = @nearer(best, @blend_toward(found.rows)) }
       fewer = shape.held_after_release(@locked)
     }
 

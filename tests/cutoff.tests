@@ -416,3 +416,25 @@ test "so it does beside tight or singular locks of every kind, at any places tha
     expect_cheap_zeros(mixed, rng.between(least_places, 8), [0.05, 0.1, 0.2][rng.below(3)])
   }
 }
+
+test "a zero that takes most of a tight lock's room doesn't wipe out a large correlation" {
+  original = lower([[0.999], [0.454, 0.424], [0.036, 0.018, 0.483]])
+  locks = pairs_at([(0, 1), (0, 2), (1, 2), (1, 3)])
+  rows = checked(original, each(3..=8), locks: locks, cutoff: 0.05).table.rows
+
+  // The zero only leaves room for about 0.28.
+  expect rows[0][3] == 0.0 and rows[2][3] >= 0.23
+}
+
+test "two singular blocks may lose their correlations with each other, but not with the rest" {
+  set_time_limit(120s)
+  blocks = samples.beside(triangle(0.6, 0.8, 0.0), triangle(0.6, 0.8, 0.0))
+  var rng = random.new(1)
+  for _ in 0..60 {
+    mixed = samples.mix(blocks, samples.expert(edit rng, 12), (i, j) => i < 6 and i / 3 == j / 3)
+    plain = publish(mixed.table, 8, locks: mixed.locks).table.rows
+    rows = checked(mixed.table, 8, locks: mixed.locks, cutoff: 0.05).table.rows
+    before = matrices.magnitude(plain[..6].map(row => copy row[6..]))
+    expect matrices.magnitude(rows[..6].map(row => copy row[6..])) >= before / 2.0
+  }
+}
