@@ -22,6 +22,10 @@ type Kind =
   | curve
   // The same, with errors of up to 0.02.
   | noisy_curve
+  // A valid table whose correlations are products of two loadings, from 0.3 to 0.9.
+  | one_factor
+  // A valid table from just three observations.
+  | rank_three
   // A fifth of the variables are locked at 0.5 with each other.
   | block
   // 30% of the pairs are locked, from data with three observations for each variable.
@@ -38,6 +42,8 @@ type Kind =
   | extended
   // Three variables are locked at 0.6, 0.8 and 0.
   | singular
+  // One pair is locked at 0.999, or at as many nines as fit.
+  | tight_pair
 
 data Sample { table: Table, weights: List<F64>, locks: List<Pair> }
 
@@ -101,6 +107,11 @@ fn draw(kind: Kind, size: Size, places: Int, seed: Int) -> Sample {
     }
     :curve => unlocked(curve(edit rng, size, 0.0))
     :noisy_curve => unlocked(curve(edit rng, size, 0.02))
+    :one_factor => {
+      loadings = List.filled_by(size, _ => 0.3 + 0.6 * rng.float())
+      unlocked(table_of(size, (i, j) => loadings[i] * loadings[j]))
+    }
+    :rank_three => unlocked(measured(edit rng, size, 3, 15))
     :block => with_locks(guesses, (i, _) => if i < size / 5 { 0.5 } else { none })
     :scattered | :low_rank => {
       truth = measured(edit rng, size, if kind is :low_rank { 3 } else { 3 * size }, places)
@@ -118,6 +129,11 @@ fn draw(kind: Kind, size: Size, places: Int, seed: Int) -> Sample {
       earlier = correlation.publish(expert(edit rng, size / 2), places).table
       with_locks(guesses, (i, j) => if i < size / 2 { earlier.rows[i][j] } else { none })
     }
+    :tight_pair => with_locks(guesses, (i, _) => if i == 1 {
+      [0.9, 0.99, 0.999][min(places, 3) - 1]
+    } else {
+      none
+    })
     :singular =>
       with_locks(guesses, (i, j) => if i < 3 { [0.6, 0.8, 0.0][i + j - 1] } else { none })
   }
