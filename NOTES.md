@@ -1,12 +1,7 @@
 # Notes
 
 ## Open questions about the spec
-- What should happen to a correlation below the cutoff if the locks don't allow zero? Two locks at
-  0.72 need a third entry of at least 0.037. Rule 8 comes first, so with a cutoff of 0.05 we publish
-  0.05. The other choice is to fail with `no_table_found`.
-- Should a small correlation be raised to the cutoff if its zero costs larger ones? We keep the zero,
-  as the ticket says. With a cutoff of 0.2, an expert table of 200 variables then loses four fifths
-  of the correlations that were above it. At 0.1 it loses none.
+None.
 
 ## Rules that must always hold
 1. The table that I get back is exactly symmetric, with ones on its diagonal, and has my labels.
@@ -57,6 +52,7 @@
 - Publishing only changes a table to a singular one if it found none with the margin. But if just
   setting the small entries to zero leaves a valid table, none of them is raised to gain the margin.
   Both hold for each unrelated group, so one gets the margin even if another's locks rule that out.
+- If the locks allow each of two zeros but not both, either may be the one that's raised.
 - In making room for a cutoff's zeros, variables that are locked at 1 or -1 count as one, with the
   highest trust among them.
 - A table that's far from the repair under tight locks is published, and not refused.

@@ -85,7 +85,7 @@ With a cutoff of 0.05:
 
 If a lock is impossible by itself, just one such lock is named. Otherwise, if the three locks among some three variables can't hold together, just three such locks are named. Otherwise the named locks are all linked through variables that they share, but they needn't be the fewest.
 
-A repair typically takes 10 to 100 rounds, each cubic in n. In bench/main.stet, 100 variables took 0.02 s, 500 took 2 s and 1,000 took 14 s. Locking a quarter of the variables under uneven trust took up to ten times as long.
+A repair typically takes 10 to 100 rounds, each cubic in n. In bench/main.stet, 100 variables took 0.02 s, 500 took 2 s and 1,000 took 14 s. Locking a quarter of the variables under uneven trust took up to ten times as long. Tight locks among 400 variables may take minutes: two pairs locked at 1, and to each other at 0.333333 and 1/3, took 146 s.
 
 ## When it doesn't settle
 If the search is still going after 500 rounds, or more where there are many locks, it tries Newton's method, which is slower but surer. That's skipped if `max_rounds` is under twice that wait, or if the table is too large: about 500 locks among 70 variables, or 340 variables with none. Hard tables of 100 variables took 25 to 95 s, and some still failed.
@@ -128,27 +128,34 @@ The *typical change* is the root of the mean squared change over all pairs, weig
 | Without locks | Variables | Tables | Median excess at 2 places, in steps | Worst excess | Slowest |
 |-|-|-|-|-|-|
 | Expert | 12 | 1,000 | 0.13 | 0.37 | 2 ms |
-| Expert | 200 | 5 | 0.53 | 0.64 | 0.6 s |
-| Expert | 1,000 | 1 | 0.68 | 0.69 | 26 s, or 86 s at 1 place |
-| Expert, with trust from 1 to 1,000 | 200 | 5 | 0.59 | 0.63, or 1.03 at 1 place | 0.7 s |
-| Smooth yield curve | 12 | 1,000 | 0.97 | 1.3 | 2 ms |
-| Smooth yield curve | 40 | 100 | 2.1 | 2.5 | 19 ms |
-| Smooth yield curve | 200 | 5 | 5.9 | 7.3 | 0.6 s |
+| Expert | 200 | 5 | 0.53 | 0.64 | 0.4 s |
+| Expert | 1,000 | 1 | 0.68 | 0.69 | 11 s, or 44 s at 1 place |
+| Expert, with trust from 1 to 1,000 | 200 | 5 | 0.59 | 0.63, or 0.99 at 1 place | 0.4 s |
+| Smooth yield curve | 12 | 1,000 | 0.97 | 1.3 | 1 ms |
+| Smooth yield curve | 40 | 100 | 2.1 | 2.5 | 10 ms |
+| Smooth yield curve | 200 | 5 | 5.9 | 7.3 | 0.5 s |
 | Yield curve with errors of up to 0.02 | 40 | 100 | 1.6 | 2.0 | 13 ms |
+| One factor, with loadings from 0.3 to 0.9 | 100 | 20 | 0.29 | 0.29, or 0.64 at 1 place | 43 ms |
+| The same | 300 | 5 | 0.29 | 0.29, or 0.52 at 1 place | 0.6 s |
+| The same | 1,000 | 1 | 1.9 | 1.9, and 0.54 at 1 place | 58 s |
+| Valid, of rank 3 | 30 | 100 | 1.3 | 1.8, and 1.6 at 1 place | 9 ms |
+| The same | 200 | 5 | 4.1 | 5.0, and 2.6 at 1 place | 0.5 s |
+
+**One place can be too coarse for a large table.** From about 25 variables, those that are alike may be given the same correlations, since rounding each entry by itself can need more room than there is. That kept the typical change of one-factor tables under 0.07, for 100 to 1,000 variables. But a singular table still loses a lot: at rank 3 it was up to 0.16 for 30 variables, and 0.26 for 200. Two places brought that down to 0.05.
 
 | Locks in an expert table | Variables | Tables | Median excess at 2 places, in steps | Worst excess | Slowest | No table found |
 |-|-|-|-|-|-|-|
-| 20 variables at 0.5 | 100 | 10 | 0.45 | 0.47 | 0.2 s | 0 |
-| 30% of pairs, from full rank | 12 | 1,000 | 0.10 | 0.31 | 2 ms | 0 |
-| 30% of pairs, from full rank | 40 | 100 | 0.24 | 0.37 | 52 ms | 0 |
-| A published table of 20 | 40 | 100 | 0.24 | 2.7 | 1.2 s | 0 |
-| 20 pairs at 1 | 40 | 100 | 0.01 | 0.05 | 8 ms | 0 |
+| 20 variables at 0.5 | 100 | 10 | 0.45 | 0.47 | 0.1 s | 0 |
+| 30% of pairs, from full rank | 12 | 1,000 | 0.10 | 0.31 | 1 ms | 0 |
+| 30% of pairs, from full rank | 40 | 100 | 0.24 | 0.37 | 29 ms | 0 |
+| A published table of 20 | 40 | 100 | 0.24 | 2.7 | 0.7 s | 0 |
+| 20 pairs at 1 | 40 | 100 | 0.01 | 0.05 | 5 ms | 0 |
 | The singular 0.6, 0.8, 0 | 12 | 1,000 | 0.05 | 0.52 | 3 ms | 0 |
-| 20 pairs at a step below 1 | 40 | 100 | 2.7 | 54,000 at 6 places | 0.6 s | 0 |
+| 20 pairs at a step below 1 | 40 | 100 | 2.7 | 54,000 at 6 places | 0.3 s | 0 |
 | 30% of pairs, from rank 3 | 12 | 124 to 243 | 0.57 | 2,200,000 at 8 places | 0.2 s | 15% at 1 place, 6% at 2, 4% at 4, 3% at 6, 1% at 8 |
-| Each to the next at 0.98 (0.9 at 1 place) | 12 | 100 | 4.3 | 6.2 | 12 ms | 0 |
-| The same | 40 | 100 | 21 | 23 | 0.2 s | all at 1 place, otherwise 0 |
-| The same | 100 | 5 | | 6.9 | 2.7 s | all at 1 or 2 places, otherwise 0 |
+| Each to the next at 0.98 (0.9 at 1 place) | 12 | 100 | 4.3 | 6.2 | 7 ms | 0 |
+| The same | 40 | 100 | 21 | 23 | 0.1 s | all at 1 place, otherwise 0 |
+| The same | 100 | 5 | | 6.9 | 1.5 s | all at 1 or 2 places, otherwise 0 |
 
 So where many locks leave only a few steps of room, a published table can be far from the repair, and it's worth reading its largest changes. At two places, a yield curve with every pair of neighbors locked was published for 20 points but not 30 if the locks were 0.99, for 40 but not 60 at 0.98, and for 100 at 0.95.
 
@@ -163,6 +170,7 @@ The correlations 0.314, -0.032 and 0.268 then become 0.31, 0 and 0.27.
 - A locked entry stays, however small it is.
 - If the table still has the margin, nothing else moves. Otherwise other entries make room for the zeros, the less trusted ones most, and each ends at zero or at least the cutoff in size.
 - Your locks may not allow a zero. If no table is found with it, that entry is raised to at least the cutoff in size. If none is found that way either, the call fails with `no_table_found`.
+- Adding a copy of a variable to a valid table, locked at 1 or -1, doesn't cost a zero.
 - The changes still run from your table to the published one, and the conflict is still your table's.
 
 There's no limit on the excess with a cutoff. These were measured at two places, and the excess is a share of the cutoff.
@@ -171,15 +179,21 @@ There's no limit on the excess with a cutoff. These were measured at two places,
 |-|-|-|-|-|-|-|-|
 | No locks | 12 | 1,000 | 0.05 | 0.07 | 0.13 | 1 ms | 0 |
 | No locks | 200 | 5 | 0.05 | 0.13 | 0.13 | 0.3 s | 0 |
-| No locks | 200 | 5 | 0.2 | 0.63 | 0.64 | 1.3 s | 0 |
-| No locks | 1,000 | 1 | 0.05 | 0.14 | 0.14 | 20 s | 0 |
-| 30% of pairs locked, from full rank | 40 | 100 | 0.05 | 0.10 | 0.11 | 26 ms | 0 |
-| A published table of 20 locked | 40 | 100 | 0.05 | 0.12 | 0.39 | 71 ms | 0 |
-| The singular 0.6, 0.8, 0 locked | 12 | 1,000 | 0.05 | 0.26 | 3.9 | 5 ms | 0 |
-| 30% of pairs locked, from rank 3 | 12 | 192 | 0.05 | 0.18 | 2.5 | 49 ms | 10% |
-| The same | 12 | 192 | 0.2 | 0.24 | 0.71 | 0.1 s | 39% |
+| No locks | 200 | 5 | 0.2 | 0.63 | 0.64 | 1.7 s | 0 |
+| No locks | 1,000 | 1 | 0.05 | 0.14 | 0.14 | 23 s | 0 |
+| 30% of pairs locked, from full rank | 40 | 100 | 0.05 | 0.10 | 0.11 | 29 ms | 0 |
+| A published table of 20 locked | 40 | 100 | 0.05 | 0.12 | 0.58 | 0.2 s | 0 |
+| One pair locked at 0.99 | 12 | 1,000 | 0.05 | 0.08 | 0.23 | 1 ms | 0 |
+| One pair locked at 0.999, at 4 places | 12 | 1,000 | 0.05 | 0.03 | 0.34 | 7 ms | 0 |
+| 20 pairs locked at 1 | 40 | 100 | 0.05 | 0.01 | 0.01 | 5 ms | 0 |
+| The singular 0.6, 0.8, 0 locked | 12 | 1,000 | 0.05 | 0.04 | 0.14 | 3 ms | 0 |
+| 30% of pairs locked, from rank 3 | 12 | 192 | 0.05 | 0.18 | 2.5 | 0.1 s | 10% |
+| The same | 12 | 192 | 0.2 | 0.24 | 0.68 | 0.3 s | 34% |
 
-Read the largest changes if the cutoff is high or the locks are tight, since larger correlations can be lost too. An expert table of 200 variables kept all of those that were above a cutoff of 0.1, but only a fifth of those above 0.2. Where locks leave almost no room, the locked variables can lose all their correlations with the rest.
+Read the largest changes, since a cutoff has these limits:
+- **A small entry stays zero even where that costs larger, related ones. That can happen at 0.1 with no locks, and can empty a table.** If one of 150 variables has 0.5 with each of the others, and they have 0.04 among themselves, a cutoff of 0.1 at two places leaves no correlation at all. An expert table of 200 variables kept all of those that were above a cutoff of 0.1, but only a fifth of those above 0.2.
+- **Locks that leave almost no room can still cost more than the zeros need.** Two singular blocks can lose their correlations with each other, as in about 1 expert table in 20 at 8 places. Zeros that take nearly all the room that the locks leave may be raised, or shrink the entries around them.
+- **A long chain of locks may find no table, though one exists.** At two places, with each variable locked to the next at 0.9, a cutoff of 0.2 worked for 20 variables but not 24. At 0.95, a cutoff of 0.1 worked for 60 but not 80.
 
 ## How far you can rely on it
 **Proved,** for calls that don't panic:
@@ -190,13 +204,14 @@ Read the largest changes if the cutoff is high or the locks are tight, since lar
 - A table that passes the factoring check comes back unchanged, with no changes or conflict listed, provided that the trust and locks have no mistake. If they have one, the call fails.
 - The changes list each pair that moved, once, with its true values before and after, and no other pair. The largest is first, and `largest_changes` gives the start of that list.
 - The repair of an invalid table comes with the conflict that `find_conflict` gives. Its terms name your variables, with the heaviest first and positive, and none below 1e-9. That it's a real conflict is only tested.
-- Any lock that `repair` names as impossible is one that you set. That it's at fault is only tested.
+- Any lock that `repair` names as impossible is one that you set, and those that it names are all linked through shared variables. That they're at fault is only tested.
 - A published table has your labels and the very same locked entries. Its changes are listed as a repair's are, and it comes with the conflict that `find_conflict` gives for your table.
 - Each correlation in a published table is zero, is locked, or is at least the cutoff in size. With a cutoff above 0, only a locked one can be negative zero.
+- A group of variables that has zero with all the others still has in a published table. That it's unchanged if it needs no change itself is only tested.
 - Publishing a table that's valid, fits and has nothing to set to zero changes nothing. So a published table is unchanged if you publish it again with the same places and locks, and the same cutoff or none.
 - If the places, the cutoff, the trust or the locks have a mistake, publishing fails. It blames the cutoff exactly when that's out of range and the places aren't.
 
-None of this proves that a table that had to change is near yours. For a repair, that's checked on every call, as below. For a published table it's neither proved nor checked, so only tests cover which entries become zero and how far the others move. With a cutoff, a large correlation can shrink far more than it needs to, as REVIEWS.md shows.
+None of this proves that a table that had to change is near yours. For a repair, that's checked on every call, as below. For a published table it's neither proved nor checked, so only tests cover which entries become zero and how far the others move.
 
 **Checked on every call:**
 - A repaired or published table has passed the factoring check. It's proved that no path skips that check. That the check itself is right is only tested, against exact arithmetic for up to 9 variables, and known eigenvalues for up to 60.
@@ -211,10 +226,11 @@ None of this proves that a table that had to change is near yours. For a repair,
   - an independent interior-point method, for up to 6 variables to 1e-4 in each entry, or 3e-3 around a singular locked block.
   - that method's distance, to 0.1% or better and for up to 20 variables, where the locks leave little or no room. That covers singular blocks that overlap, tight rings, a locked repaired table, scattered locks, and near copies beside unrelated variables with far more trust. Single entries there have been seen to differ by about 0.01, and by 0.1 at a trust ratio of 1,000.
 - That the conflict has the negative variance that it says, that it's still negative as printed, that no combination has a lower one, and that the squares of its weights add up to 1.
-- That the locks that are named as impossible can't hold together, even without the others. The independent method judges that, for up to 9 variables.
+- That the locks that are named as impossible can't hold together, even without the others. The independent method judges that, for up to 10 variables. So is the choice of one lock or three where those will do, and that publishing names the same ones.
 - That publishing always finds a table with the margin if there are no locks, with any cutoff. With no cutoff, it also finds one if scattered locks leave two steps of room, for up to 9 variables.
-- That with no locks and no cutoff, the excess is at most a step for each variable, and at most one step for expert tables with equal trust.
+- That with no locks and no cutoff, the excess is at most a step for each variable, and at most one step for expert tables with equal trust. At one place, it's also at most one step for tables of one or two factors and 80 to 160 variables.
 - That a published table is the simply rounded one where that will do, gains no negative zero, and is unchanged at more places.
 - That publishing's other failures come in the order given above, and name the right locks.
 - That each entry that would have been below the cutoff is zero, and that nothing else moves if the margin is kept. With scattered locks among 6 variables, the independent method confirms that one is only raised if the zeros leave under 0.02 of room.
+- That locked copies cost a valid table no zero. Beside one block of tight or singular locks, a cutoff adds at most half of itself to the typical change of the expert tables that are drawn.
 - That no input causes a panic.

@@ -1,5 +1,8 @@
 # Reviews
 
+The bugs in the reviews at 153030a and 225241f have been fixed, and their questions settled. README.md
+gives the limits that stay.
+
 ## 2027-01-08, at 153030a
 
 ### What was tried
