@@ -77,3 +77,10 @@ test "unrelated groups stay so, and one that needs no change gets none, wherever
     }
   }
 }
+
+test "locks that only hold through the whole table's allowance for rounding are published" {
+  barely = lower([[1.0], [0.5, 0.5000008]])
+  original = beside(barely, samples.curve(5, 0.001))
+  expect original.is_valid() and not barely.is_valid()
+  expect not checked(original, 8, locks: pairs_at([(0, 1), (0, 2), (1, 2)])).changes.is_empty()
+}
