@@ -141,7 +141,7 @@ The *typical change* is the root of the mean squared change over all pairs, weig
 | Valid, of rank 3 | 30 | 100 | 1.3 | 1.8, and 1.6 at 1 place | 9 ms |
 | The same | 200 | 5 | 4.1 | 5.0, and 2.6 at 1 place | 0.5 s |
 
-**One place can be too coarse for a large table.** From about 25 variables, those that are alike may be given the same correlations, since rounding each entry by itself can need more room than there is. That kept the typical change of one-factor tables under 0.07, for 100 to 1,000 variables. But a singular table still loses a lot: at rank 3 it was up to 0.16 for 30 variables, and 0.26 for 200. Two places brought that down to 0.05.
+**One place can be too coarse for a large table.** From about 25 variables, those that are alike may be given the same correlations, since rounding each entry by itself can need more room than there is. That kept the typical change of the one-factor tables above under 0.07. But a singular table still loses a lot: at rank 3 it was up to 0.16 for 30 variables, and 0.26 for 200. Two places brought that down to 0.05.
 
 | Locks in an expert table | Variables | Tables | Median excess at 2 places, in steps | Worst excess | Slowest | No table found |
 |-|-|-|-|-|-|-|
@@ -170,7 +170,7 @@ The correlations 0.314, -0.032 and 0.268 then become 0.31, 0 and 0.27.
 - A locked entry stays, however small it is.
 - If the table still has the margin, nothing else moves. Otherwise other entries make room for the zeros, the less trusted ones most, and each ends at zero or at least the cutoff in size.
 - Your locks may not allow a zero. If no table is found with it, that entry is raised to at least the cutoff in size. If none is found that way either, the call fails with `no_table_found`.
-- Adding a copy of a variable to a valid table, locked at 1 or -1, doesn't cost a zero.
+- Adding a copy of a variable, locked at 1 or -1, doesn't cost a valid table that fits any zero. But if that variable has a lock below the cutoff, lock the copy's too, or no table is found.
 - The changes still run from your table to the published one, and the conflict is still your table's.
 
 There's no limit on the excess with a cutoff. These were measured at two places, and the excess is a share of the cutoff.
@@ -207,7 +207,7 @@ Read the largest changes, since a cutoff has these limits:
 - Any lock that `repair` names as impossible is one that you set, and those that it names are all linked through shared variables. That they're at fault is only tested.
 - A published table has your labels and the very same locked entries. Its changes are listed as a repair's are, and it comes with the conflict that `find_conflict` gives for your table.
 - Each correlation in a published table is zero, is locked, or is at least the cutoff in size. With a cutoff above 0, only a locked one can be negative zero.
-- A group of variables that has zero with all the others still has in a published table. That it's unchanged if it needs no change itself is only tested.
+- A group of variables that has zero with all the others still has those zeros in a published table. That it's unchanged if it needs no change itself is only tested.
 - Publishing a table that's valid, fits and has nothing to set to zero changes nothing. So a published table is unchanged if you publish it again with the same places and locks, and the same cutoff or none.
 - If the places, the cutoff, the trust or the locks have a mistake, publishing fails. It blames the cutoff exactly when that's out of range and the places aren't.
 
@@ -226,7 +226,7 @@ None of this proves that a table that had to change is near yours. For a repair,
   - an independent interior-point method, for up to 6 variables to 1e-4 in each entry, or 3e-3 around a singular locked block.
   - that method's distance, to 0.1% or better and for up to 20 variables, where the locks leave little or no room. That covers singular blocks that overlap, tight rings, a locked repaired table, scattered locks, and near copies beside unrelated variables with far more trust. Single entries there have been seen to differ by about 0.01, and by 0.1 at a trust ratio of 1,000.
 - That the conflict has the negative variance that it says, that it's still negative as printed, that no combination has a lower one, and that the squares of its weights add up to 1.
-- That the locks that are named as impossible can't hold together, even without the others. The independent method judges that, for up to 10 variables. So is the choice of one lock or three where those will do, and that publishing names the same ones.
+- That the locks that are named as impossible can't hold together, even without the others. The independent method judges that, for up to 10 variables. Also that just one lock or three are named where those will do, and that publishing names the same ones.
 - That publishing always finds a table with the margin if there are no locks, with any cutoff. With no cutoff, it also finds one if scattered locks leave two steps of room, for up to 9 variables.
 - That with no locks and no cutoff, the excess is at most a step for each variable, and at most one step for expert tables with equal trust. At one place, it's also at most one step for tables of one or two factors and 80 to 160 variables.
 - That a published table is the simply rounded one where that will do, gains no negative zero, and is unchanged at more places.
