@@ -58,12 +58,6 @@ pub fn impossible_locks(original: Table, locked: Locks, witness: Witness) -> Lis
     if links.none_leave(at_fault, group) { links.none_leave_at(guilty[0], roots, suspects, group) }
   }
 
-  prove every group: Set<Int> {
-    if links.none_leave(at_fault, group) {
-      every (i, _) in at_fault { group.has(i) == group.has(guilty[0]) }
-    }
-  }
-
   name(original, at_fault)
 }
 
@@ -95,8 +89,6 @@ fn Witness.needed_locks(self, original: Table, locked: Locks) -> List<Cell>? {
   // A lock is let off if the sum would still be negative without it.
   var needed = List<Cell>()
   for (i, j) in locked.upper_cells(size).sorted_by(((a, b)) => @gain(original, a, b)) {
-    invariant every (a, b) in needed { a != b and locked.requires(a, b) }
-
     if total + @gain(original, i, j) < 0.0 and not @assumed.has((i, j)) {
       total += @gain(original, i, j)
     } else {

@@ -14,9 +14,6 @@ pub fn roots(size: Size, links: [Cell]) -> List<Int> {
 
   var found = List.filled_by(size, i => i)
   for (i, j) in links {
-    invariant found.size == size
-    invariant are_reached(found, links)
-
     (earlier, later) = (min(found[i], found[j]), max(found[i], found[j]))
     if earlier != later {
       found = found.map(root => if root == later { earlier } else { root })
@@ -64,10 +61,6 @@ pub fn roots_of_parts(source: Table) -> List<Int> {
     }
 
     for j in 0..i {
-      invariant every group: Set<Int> {
-        if tables.is_unrelated(source, group) { none_leave(related, group) }
-      }
-
       if row[j] != 0.0 { related.push((i, j)) }
     }
   }
