@@ -6,9 +6,9 @@ import /src/samples { beside, labeled, lower }
 import ./publish as publishing { has_lock, pairs_at }
 
 // The locks that a repair names as impossible, if it does. Publishing has to name the same ones.
-fn named_by(original: Table, locks: [Pair]) -> List<Pair>? {
-  _ = repair(original, locks: locks) catch :impossible_locks(named) {
-    _ = publish(original, 2, locks: locks) catch RepairError.impossible_locks(again) {
+fn named_by(original: Table, locks: [Pair], max_rounds: Size = 10_000) -> List<Pair>? {
+  _ = repair(original, Map(), locks, max_rounds) catch :impossible_locks(named) {
+    _ = publish(original, 2, Map(), locks, max_rounds) catch RepairError.impossible_locks(again) {
       expect again == named
       return named
     }
@@ -51,6 +51,35 @@ test "unrelated locks at 1 aren't named along with an impossible ring" {
   for _ in 0..20 { original = beside(original, lower([[1.0]])) }
   copies = pairs_at(List.filled_by(20, k => (4 + 2 * k, 5 + 2 * k)))
   expect named_by(original, ring + copies) == ring
+}
+
+test "of the locks that are impossible by themselves, only the first in the table's order is named" {
+  original = lower([[0.9], [0.9, -0.9], [0.2, 1.2, -3.0]])
+  locks = pairs_at([(2, 3), (1, 3), (0, 3), (1, 2), (0, 2), (0, 1)])
+  expect named_by(original, locks) == pairs_at([(1, 3)])
+}
+
+test "the first three impossible locks are named, though a later three are further from holding" {
+  original = beside(lower([[0.9], [0.9, -0.9]]), lower([[1.0], [1.0, -1.0]]))
+  locks = pairs_at([(4, 5), (3, 5), (3, 4), (1, 2), (0, 2), (0, 1)])
+  expect named_by(original, locks) == pairs_at([(0, 1), (0, 2), (1, 2)])
+}
+
+test "three impossible locks are named with no rounds, which are too few to repair around two" {
+  original = lower([[0.9], [0.9, -0.9]])
+  locks = pairs_at([(0, 1), (0, 2), (1, 2)])
+  expect named_by(original, locks, max_rounds: 0) == locks
+  expect repair(original, locks: locks[..2], max_rounds: 0) fails :not_converged(0)
+  expect publish(original, 2, locks: locks[..2], max_rounds: 0) fails RepairError.not_converged(0)
+}
+
+test "singular locks can hold, but are impossible once they're rounded up" {
+  locks = pairs_at([(0, 1), (0, 2), (1, 2)])
+  expect named_by(lower([[0.71], [0.71, 0.0]]), locks) == locks
+  root = F64(0.5).sqrt()
+  singular = lower([[root], [root, 0.0]])
+  repaired = repair(singular, locks: locks)
+  expect repaired.table.rows == singular.rows and repaired.changes.is_empty()
 }
 
 fn are_linked(pairs: [Pair]) -> Bool {

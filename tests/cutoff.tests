@@ -271,6 +271,19 @@ test "copies that are locked at 1 lose their small correlations together" {
   expect published.table.rows == triangle(1.0, 0.0, 0.0).rows
 }
 
+test "copies keep a small correlation that's locked for both of them" {
+  locks = pairs_at([(0, 1), (0, 2), (1, 2)])
+  expect checked(triangle(1.0, 0.02, 0.02), 2, locks: locks, cutoff: 0.05).changes.is_empty()
+}
+
+test "a copy that's locked at -1 gets a zero that isn't negative" {
+  original = lower([[-1.0], [0.03, -0.03], [0.5, -0.5, 0.2]])
+  published = checked(original, 2, locks: pairs_at([(0, 1)]), cutoff: 0.05)
+  rows = published.table.rows
+  expect rows == lower([[-1.0], [0.0, 0.0], [0.5, -0.5, 0.2]]).rows and published.changes.size == 2
+  expect rows[0][2].bits() == 0 and rows[1][2].bits() == 0
+}
+
 test "tight locks, extreme trust and any cutoff never cause a panic or a wrong table" (
   seed: u32,
   places: Places,

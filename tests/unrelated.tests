@@ -37,6 +37,13 @@ test "an unrelated pair stays beside tight locks, with no cutoff" {
   expect_added_pair_stays(0.8, others, 2, pairs_at([(0, 1), (2, 3)]))
 }
 
+test "an unrelated pair gets the margin beside a lock at 1, unless the whole table is valid and fits" {
+  (copies, locks) = (lower([[1.0]]), pairs_at([(0, 1)]))
+  published = checked(beside(copies, lower([[0.999]])), 2, locks: locks)
+  expect published.table.rows == beside(copies, lower([[0.99]])).rows
+  expect checked(beside(copies, copies), 2, locks: locks).changes.is_empty()
+}
+
 // A table that's hard to publish: it has one or two pairs locked a step below 1, or is singular.
 fn troubled(edit rng: random.Rng, places: Places) -> samples.Mixed {
   size = rng.between(4, 7)
