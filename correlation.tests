@@ -3,7 +3,7 @@ import random
 import ./src/eigen
 import ./src/matrices
 import ./src/reference
-import ./src/samples { guessed, labeled, triangle }
+import ./src/samples { guessed, labeled, pairs_at, triangle, trusting }
 
 fn entry(source: Table, first: Str, second: Str) -> F64 {
   source.get(first, second) else panic("the labels are the table's")
@@ -88,10 +88,6 @@ test "guesses become positive definite, are explained, and need no second repair
   expect eigen.decompose(repaired.table.rows)[0].value >= 5e-9
   expect_true_explanation(original, repaired)
   expect repair(repaired.table).table.rows == repaired.table.rows
-}
-
-fn trusting(weights: [F64]) -> Map<Text, F64> {
-  Map.of_pairs(List.filled_by(weights.size, i => ("v{i}", weights[i])))
 }
 
 test "the correlation of two trusted variables moves least" {
@@ -239,8 +235,6 @@ test "one variable can be trusted far more than the rest, wherever it is in the 
   }
 }
 
-fn locking_pairs(cells: [(Int, Int)]) -> List<Pair> { cells.map(((i, j)) => Pair("v{i}", "v{j}")) }
-
 fn failure_text(original: Table, locks: [Pair]) -> Text? {
   _ = repair(original, locks: locks) catch e { return "{e}" }
   none
@@ -254,14 +248,14 @@ test "impossible locks are named, and an innocent one isn't" {
     [0.1, 0.0, 0.0, 1.0],
   ])
 
-  expect failure_text(original, locking_pairs([(0, 1), (0, 2), (0, 3), (1, 2)]))
+  expect failure_text(original, pairs_at([(0, 1), (0, 2), (0, 3), (1, 2)]))
     == "no valid table can keep these locks: v0 and v1; v0 and v2; v1 and v2"
 }
 
 test "a lock beyond 1 is impossible" {
   expect failure_text(
     triangle(each(1.01, 1.0 + 1e-11, -1e200, F64.max_value()), 0.2, 0.3),
-    locking_pairs([(0, 1)]),
+    pairs_at([(0, 1)]),
   ) == "no valid table can keep these locks: v0 and v1"
 }
 
@@ -291,10 +285,10 @@ fn room_in_ring(sides: [F64]) -> F64 {
 
 fn expect_right_verdict(sides: [F64]) {
   if room_in_ring(sides) >= -1e-12 {
-    repaired = repair(ring(sides), locks: locking_pairs(ring_sides))
-    expect_nearest(ring(sides), locking_pairs(ring_sides), [1.0; 4], repaired.table)
+    repaired = repair(ring(sides), locks: pairs_at(ring_sides))
+    expect_nearest(ring(sides), pairs_at(ring_sides), [1.0; 4], repaired.table)
   } else {
-    expect repair(ring(sides), locks: locking_pairs(ring_sides)) fails :impossible_locks(_)
+    expect repair(ring(sides), locks: pairs_at(ring_sides)) fails :impossible_locks(_)
   }
 }
 
@@ -372,11 +366,11 @@ test "variables that are locked at 1 or -1 share a compromise, by their trust" {
 
 test "a chain of locks at 1 forces the rest" {
   expect_near(
-    repair(triangle(1.0, 0.0, 1.0), locks: locking_pairs([(0, 1), (1, 2)])).table,
+    repair(triangle(1.0, 0.0, 1.0), locks: pairs_at([(0, 1), (1, 2)])).table,
     triangle(1.0, 1.0, 1.0),
     1e-12,
   )
-  expect failure_text(ring([1.0, 1.0, 0.5, 0.3]), locking_pairs(ring_sides))
+  expect failure_text(ring([1.0, 1.0, 0.5, 0.3]), pairs_at(ring_sides))
     == "no valid table can keep these locks: v0 and v1; v0 and v3; v1 and v2; v2 and v3"
 }
 
@@ -388,7 +382,7 @@ test "a correlation that the locks force to 1 doesn't come back above 1" {
     [0.5, 0.5, 0.5, 1.0],
   ])
 
-  repaired = repair(original, locks: locking_pairs([(0, 1), (0, 2), (0, 3), (1, 3), (2, 3)]))
+  repaired = repair(original, locks: pairs_at([(0, 1), (0, 2), (0, 3), (1, 3), (2, 3)]))
   expect 1.0 - 1e-12 <= entry(repaired.table, "v1", "v2") <= 1.0
 }
 
@@ -436,7 +430,7 @@ test "a hundred variables, each locked to one other, settle under uneven trust" 
   set_time_limit(120s)
   var rng = random.new(9)
   original = guessed(edit rng, 100)
-  locks = locking_pairs(List.filled_by(99, i => (i + 1, rng.below(i + 1))))
+  locks = pairs_at(List.filled_by(99, i => (i + 1, rng.below(i + 1))))
   weights = List.filled_by(100, _ => if rng.chance(0.3) { 100.0 } else { 1.0 })
   expect repair(original, trusting(weights), locks, 999) succeeds
 }
@@ -499,7 +493,7 @@ test "two variables that are locked as almost alike don't force a pair that has 
     [0.0, 0.0, 0.0, 1.0, 1.0],
   ])
 
-  repaired = repair(original, locks: locking_pairs([(0, 1), (0, 2), (0, 3), (1, 2), (1, 3)]))
+  repaired = repair(original, locks: pairs_at([(0, 1), (0, 2), (0, 3), (1, 2), (1, 3)]))
   expect (entry(repaired.table, "v2", "v3") - 0.3).abs() < 0.02
 }
 
@@ -651,16 +645,8 @@ test "small tables with locked near copies nearly always settle" {
 // repair. Returns the table's own part of the answer.
 fn repair_beside(mixed: samples.Mixed, others: Table, trust_in_others: F64) -> Table {
   size = mixed.table.rows.size
-  both = matrices.build(size + others.rows.size, (i, j) => if max(i, j) < size {
-    mixed.table.rows[i][j]
-  } else if min(i, j) >= size {
-    others.rows[i - size][j - size]
-  } else {
-    0.0
-  })
-
   weights = List.filled(size, 1.0) + List.filled(others.rows.size, trust_in_others)
-  rows = repair(labeled(both), trusting(weights), mixed.locks).table.rows
+  rows = repair(samples.beside(mixed.table, others), trusting(weights), mixed.locks).table.rows
   labeled(matrices.build(size, (i, j) => rows[i][j]))
 }
 
@@ -737,7 +723,7 @@ test "any numbers at all end in a valid table or a failure" (
   repaired = repair(
     original,
     trusting(weights.map(weight => weight.abs())),
-    locking_pairs(cells),
+    pairs_at(cells),
     each(200, 1000),
   ) catch _ {
     return

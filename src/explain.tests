@@ -1,6 +1,5 @@
 import math
 import random
-import ./matrices
 import ./reference
 import ./samples { labeled, triangle }
 
@@ -97,11 +96,7 @@ test "so is the conflict from one wrong entry, however small or large the mistak
 
 test "a conflict is still true when its weights tie, or several combinations do" {
   entry = each(-0.9, 1.5)
-  expect_true_conflict(labeled(matrices.build(each(3, 4, 12), (i, j) => if i == j {
-    1.0
-  } else {
-    entry
-  })))
+  expect_true_conflict(samples.alike(each(3, 4, 12), entry))
 }
 
 test "a weight is left out of a conflict only if it's below 1e-9" {

@@ -1,22 +1,18 @@
 import random
-
-// Its eigenvalues are 1 - correlation and 1 + (size - 1) * correlation.
-fn uniform(size: Size, correlation: F64) -> Matrix {
-  build(size, (i, j) => if i == j { 1.0 } else { correlation })
-}
+import ./samples { alike_rows }
 
 test "independent variables pass" { expect can_factor(identity(each(0, 1, 5))) }
 
 test "a singular matrix passes, and one that's just past it doesn't" {
   size = each(2, 3, 10, 60)
   lowest = -1.0 / F64(size - 1)
-  expect can_factor(uniform(size, 1.0)) and can_factor(uniform(size, lowest))
-  expect not can_factor(uniform(size, 1.0 + 1e-10))
-  expect not can_factor(uniform(size, lowest - 1e-10))
+  expect can_factor(alike_rows(size, 1.0)) and can_factor(alike_rows(size, lowest))
+  expect not can_factor(alike_rows(size, 1.0 + 1e-10))
+  expect not can_factor(alike_rows(size, lowest - 1e-10))
 }
 
 test "a number that's huge or isn't finite doesn't pass" {
-  expect not can_factor(uniform(3, each(F64.max_value(), F64.infinity(), F64.nan())))
+  expect not can_factor(alike_rows(3, each(F64.max_value(), F64.infinity(), F64.nan())))
 }
 
 test "the check agrees with the exact determinant, for three variables in steps of a tenth" {
@@ -112,7 +108,7 @@ test "one entry that isn't finite is noticed wherever it is" {
   bad = each(F64.infinity(), -F64.infinity(), F64.nan())
   for i in 0..6 {
     for j in 0..=i {
-      var matrix = uniform(6, 0.1)
+      var matrix = alike_rows(6, 0.1)
       matrix[i][j] = bad
       matrix[j][i] = bad
       expect not can_factor(matrix)

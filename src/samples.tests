@@ -1,4 +1,5 @@
-// Tables that several modules' tests use. Their variables are named v0, v1 and so on.
+// Tables, trust and locks that several files' tests use. Their variables are named v0, v1 and so
+// on.
 
 import math
 import random
@@ -7,6 +8,12 @@ import ./matrices
 import ./tables { Pair, Table }
 
 pub fn labeled(rows: [List<F64>]) -> Table { Table(List.filled_by(rows.size, i => "v{i}"), rows) }
+
+pub fn trusting(weights: [F64]) -> Map<Text, F64> {
+  Map.of_pairs(List.filled_by(weights.size, i => ("v{i}", weights[i])))
+}
+
+pub fn pairs_at(cells: [(Int, Int)]) -> List<Pair> { cells.map(((i, j)) => Pair("v{i}", "v{j}")) }
 
 // The arguments are the correlations of v0 and v1, of v0 and v2, and of v1 and v2.
 pub fn triangle(a: F64, b: F64, c: F64) -> Table {
@@ -20,6 +27,19 @@ pub fn lower(half: [List<F64>]) -> Table {
   } else {
     half[max(i, j) - 1][min(i, j)]
   }))
+}
+
+// Every pair of this many variables has the same correlation.
+pub fn alike(size: Size, entry: F64) -> Table { labeled(alike_rows(size, entry)) }
+
+// These needn't be finite. Their eigenvalues are 1 - entry and 1 + (size - 1) * entry.
+pub fn alike_rows(size: Size, entry: F64) -> matrices.Matrix {
+  matrices.build(size, (i, j) => if i == j { 1.0 } else { entry })
+}
+
+// Rounds each entry by itself, which may leave the table invalid.
+pub fn rounded(source: Table, places: Int) -> Table {
+  labeled(source.rows.map(row => row.map(entry => entry.round_to(places))))
 }
 
 // The variables of two tables, with zeros between them.
@@ -114,6 +134,18 @@ pub fn mix(truth: Table, guesses: Table, is_locked: fn(Int, Int) -> Bool) -> Mix
   }
 
   Mixed { table: tables.from_lower_half(guesses.labels, rows), locks, free }
+}
+
+// A small table whose locks fit these places and may be very tight, and trust of almost any size.
+pub fn extreme(edit rng: random.Rng, places: Int) -> (Mixed, Map<Text, F64>) {
+  size = rng.between(3, 7)
+  observations = rng.between(2, 7)
+  truth = with_near_copies(edit rng, size, observations)
+  guesses = if rng.chance(0.5) { truth } else { guessed(edit rng, size) }
+  locked_share = [0.0, 0.2, 0.6][rng.below(3)]
+  mixed = mix(rounded(truth, places), guesses, (_, _) => rng.chance(locked_share))
+  ratio = [1.0, 1e3, 1e10, 1e100, 1e300][rng.below(5)]
+  (mixed, trusting(List.filled_by(size, _ => ratio.pow(2.0 * rng.float() - 1.0))))
 }
 
 // Spoils a singular table's free entries in such a way that it's still the nearest valid one, which

@@ -2,8 +2,8 @@ import correlation { Pair, RepairError, Table, publish, repair }
 import random
 import /src/matrices
 import /src/reference
-import /src/samples { beside, labeled, lower }
-import ./publish as publishing { has_lock, pairs_at }
+import /src/samples { beside, labeled, lower, pairs_at }
+import ./publish as publishing { has_lock }
 
 // The locks that a repair names as impossible, if it does. Publishing has to name the same ones.
 fn named_by(original: Table, locks: [Pair], max_rounds: Size = 10_000) -> List<Pair>? {
@@ -21,14 +21,9 @@ fn named_by(original: Table, locks: [Pair], max_rounds: Size = 10_000) -> List<P
 
 // Every pair of 50 variables is locked at 0.3, but for the first.
 fn named_for_mistyped(entry: F64) -> List<Pair> {
-  original = labeled(matrices.build(50, (i, j) => if i == j {
-    1.0
-  } else if i + j == 1 {
-    entry
-  } else {
-    0.3
-  }))
-
+  var rows = samples.alike_rows(50, 0.3)
+  (rows[0][1], rows[1][0]) = (entry, entry)
+  original = labeled(rows)
   locks = samples.mix(original, original, (_, _) => true).locks
   named_by(original, locks) else panic("the locks are impossible")
 }

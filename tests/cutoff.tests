@@ -3,8 +3,8 @@ import random
 import /src/decimals { Places }
 import /src/matrices
 import /src/reference
-import /src/samples { labeled, lower, triangle }
-import ./publish as publishing { checked, excess, has_lock, has_margin, pairs_at, trusting }
+import /src/samples { alike, labeled, lower, pairs_at, triangle, trusting }
+import ./publish as publishing { checked, excess, has_lock, has_margin }
 
 test "a small correlation is published as a zero that isn't negative" {
   original = triangle(0.314, -0.032, 0.268)
@@ -290,15 +290,7 @@ test "tight locks, extreme trust and any cutoff never cause a panic or a wrong t
 ) {
   set_time_limit(120s)
   var rng = random.new(seed)
-  size = rng.between(3, 7)
-  observations = rng.between(2, 7)
-  truth = samples.with_near_copies(edit rng, size, observations)
-  rounded = labeled(truth.rows.map(row => row.map(entry => entry.round_to(places))))
-  guesses = if rng.chance(0.5) { truth } else { samples.guessed(edit rng, size) }
-  locked_share = [0.0, 0.2, 0.6][rng.below(3)]
-  mixed = samples.mix(rounded, guesses, (_, _) => rng.chance(locked_share))
-  ratio = [1.0, 1e3, 1e10, 1e100, 1e300][rng.below(5)]
-  trust = trusting(List.filled_by(size, _ => ratio.pow(2.0 * rng.float() - 1.0)))
+  (mixed, trust) = samples.extreme(edit rng, places)
   cutoff = [5e-324, 0.05, rng.float(), rng.float(), F64(1).nextafter(0.0)][rng.below(5)]
   published = checked(mixed.table, places, trust, mixed.locks, 200, cutoff) catch _ {
     if mixed.locks.is_empty() { expect repair(mixed.table, trust, [], 200) fails _ }
@@ -400,11 +392,6 @@ test "a cutoff costs expert tables little beside a lock at 0.999" {
     mixed = samples.mix(lower([[0.999]]), samples.expert(edit rng, 12), (i, _) => i < 2)
     expect_cheap_zeros(mixed, 3, 0.05)
   }
-}
-
-// Every pair of this many variables has the same correlation.
-fn alike(size: Size, entry: F64) -> Table {
-  labeled(matrices.build(size, (i, j) => if i == j { 1.0 } else { entry }))
 }
 
 test "so it does beside tight or singular locks of every kind, at any places that they fit" {

@@ -29,7 +29,7 @@ test "so are those with a few locks" {
   set_time_limit(120s)
   var rng = random.new(each(0..4))
   original = samples.rising(120)
-  rounded = samples.labeled(original.rows.map(row => row.map(entry => entry.round_to(1))))
+  rounded = samples.rounded(original, 1)
   mixed = samples.mix(rounded, original, (_, _) => rng.chance(0.003))
   expect_margin_within(1.0, mixed.table, 1, mixed.locks)
 }

@@ -1,15 +1,8 @@
 import correlation { Pair, Publication, PublishError, RepairError, Table, publish, repair }
 import random
 import /src/decimals { Places }
-import /src/matrices
 import /src/reference
-import /src/samples { labeled, triangle }
-
-pub fn trusting(weights: [F64]) -> Map<Text, F64> {
-  Map.of_pairs(List.filled_by(weights.size, i => ("v{i}", weights[i])))
-}
-
-pub fn pairs_at(cells: [(Int, Int)]) -> List<Pair> { cells.map(((i, j)) => Pair("v{i}", "v{j}")) }
+import /src/samples { alike, labeled, pairs_at, triangle, trusting }
 
 pub fn has_margin(source: Table) -> Bool { reference.is_above(source.rows, 5e-9) }
 
@@ -157,8 +150,8 @@ pub fn excess(
 }
 
 test "a correlation isn't rounded to 1, which has no margin" {
-  expect checked(labeled([[1.0, 0.999], [0.999, 1.0]]), 2).table.rows[0][1] == 0.99
-  expect checked(labeled([[1.0, -1.3], [-1.3, 1.0]]), 8).table.rows[0][1] == -0.99999999
+  expect checked(alike(2, 0.999), 2).table.rows[0][1] == 0.99
+  expect checked(alike(2, -1.3), 8).table.rows[0][1] == -0.99999999
 }
 
 test "an invalid table isn't rounded to a singular one" {
@@ -222,7 +215,7 @@ test "the README's table keeps its lock and stays near, though its rounded repai
   ])
   (weights, locks) = ([1.0, 4.0, 1.0, 0.5], pairs_at([(0, 1)]))
   repaired = repair(original, trusting(weights), locks).table
-  expect not labeled(repaired.rows.map(row => row.map(entry => entry.round_to(2)))).is_valid()
+  expect not samples.rounded(repaired, 2).is_valid()
   published = checked(original, 2, trusting(weights), locks).table
   expect has_margin(published) and cost(original, published, weights) <= 0.231
 }
@@ -257,7 +250,7 @@ test "so is an expert table of 150 variables at one place, which is the closest 
 test "so is an expert table of a hundred variables, with twenty of them locked" {
   set_time_limit(120s)
   var rng = random.new(1)
-  halves = labeled(matrices.build(100, (i, j) => if i == j { 1.0 } else { 0.5 }))
+  halves = alike(100, 0.5)
   mixed = samples.mix(halves, samples.expert(edit rng, 100), (i, _) => i < 20)
   expect_margin_within(1.0, mixed.table, each(1, 2, 4, 6), mixed.locks)
 }
@@ -290,7 +283,7 @@ test "entries are rounded together, so that a singular block of locks is kept at
 
 test "ten pairs that are locked at 0.99 are published with the margin" {
   var rng = random.new(1)
-  close = labeled(matrices.build(20, (i, j) => if i == j { 1.0 } else { 0.99 }))
+  close = alike(20, 0.99)
   mixed = samples.mix(close, samples.expert(edit rng, 20), (i, j) => i / 2 == j / 2)
   expect_margin_within(1.0, mixed.table, 2, mixed.locks)
 }
@@ -325,7 +318,7 @@ test "if scattered locks leave two steps of room, a table with the margin is fou
   size = rng.between(4, 9)
   observations = rng.between(3, 9)
   truth = samples.measured(edit rng, size, observations)
-  rounded = labeled(truth.rows.map(row => row.map(entry => entry.round_to(places))))
+  rounded = samples.rounded(truth, places)
   guesses = samples.guessed(edit rng, size)
   mixed = samples.mix(rounded, guesses, (_, _) => rng.chance(0.4))
   trust = trusting(List.filled_by(size, _ => F64(1000).pow(rng.float())))
@@ -354,15 +347,7 @@ test "tight locks and extreme trust never cause a panic or a wrong table" (
   places: Places,
 ) {
   var rng = random.new(seed)
-  size = rng.between(3, 7)
-  observations = rng.between(2, 7)
-  truth = samples.with_near_copies(edit rng, size, observations)
-  rounded = labeled(truth.rows.map(row => row.map(entry => entry.round_to(places))))
-  guesses = if rng.chance(0.5) { truth } else { samples.guessed(edit rng, size) }
-  locked_share = [0.0, 0.2, 0.6][rng.below(3)]
-  mixed = samples.mix(rounded, guesses, (_, _) => rng.chance(locked_share))
-  ratio = [1.0, 1e3, 1e10, 1e100, 1e300][rng.below(5)]
-  trust = trusting(List.filled_by(size, _ => ratio.pow(2.0 * rng.float() - 1.0)))
+  (mixed, trust) = samples.extreme(edit rng, places)
   published = checked(mixed.table, places, trust, mixed.locks, 200) catch _ {
     if mixed.locks.is_empty() { expect repair(mixed.table, trust, [], 200) fails _ }
     return

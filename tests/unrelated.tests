@@ -2,8 +2,8 @@ import correlation { Pair, Table, publish }
 import random
 import /src/decimals { Places }
 import /src/matrices
-import /src/samples { beside, labeled, lower }
-import ./publish as publishing { checked, pairs_at, trusting }
+import /src/samples { beside, lower, pairs_at, trusting }
+import ./publish as publishing { checked }
 
 fn expect_added_pair_stays(
   entry: F64,
@@ -48,7 +48,7 @@ test "an unrelated pair gets the margin beside a lock at 1, unless the whole tab
 fn troubled(edit rng: random.Rng, places: Places) -> samples.Mixed {
   size = rng.between(4, 7)
   tight = (1.0 - decimals.step(places)).round_to(places)
-  close = labeled(matrices.build(size, (i, j) => if i == j { 1.0 } else { tight }))
+  close = samples.alike(size, tight)
   pairs = rng.below(3)
   others = if pairs == 0 {
     samples.measured(edit rng, size, 2)
