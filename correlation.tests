@@ -1,5 +1,6 @@
 import math
 import random
+import ./src/checks { expect_near, expect_nearest, has_margin, verdict_on }
 import ./src/eigen
 import ./src/matrices
 import ./src/reference
@@ -9,31 +10,10 @@ fn entry(source: Table, first: Str, second: Str) -> F64 {
   source.get(first, second) else panic("the labels are the table's")
 }
 
-fn expect_near(actual: Table, expected: Table, tolerance: F64) {
-  for i, row in expected.rows {
-    for j, value in row { expect (actual.rows[i][j] - value).abs() <= tolerance }
-  }
-}
-
-// Works the explanation out again from the two tables.
 fn expect_true_explanation(original: Table, repaired: Repair) {
-  var replayed = copy original.rows
-  for k, change in repaired.changes {
-    i = original.labels.find(change.pair.first) else panic("the label is the table's")
-    j = original.labels.find(change.pair.second) else panic("the label is the table's")
-    expect i < j and change.before == replayed[i][j] and change.after != change.before
-    expect change.amount() == max(change.before, change.after) - min(change.before, change.after)
-    expect k == 0 or change.amount() <= repaired.changes[k - 1].amount()
-    replayed[i][j] = change.after
-    replayed[j][i] = change.after
-  }
-
-  expect replayed == repaired.table.rows
+  checks.expect_true_changes(original, repaired.table, repaired.changes)
   if repaired.conflict is some(conflict) {
-    variance = math.sum_of(conflict.terms, a => {
-      math.sum_of(conflict.terms, b => a.weight * b.weight * entry(original, a.label, b.label))
-    })
-
+    variance = checks.variance_of(conflict.terms, original)
     expect variance < 0.0 and (variance - conflict.variance).abs() <= 1e-13
   }
 }
@@ -137,49 +117,6 @@ test "the repair is the table that an independent method finds" (seed: u32) {
   expected = reference.nearest(mixed.table.rows, weights, mixed.free, truth.rows)
   expect_near(repaired.table, labeled(expected), 1e-4)
   expect_true_explanation(mixed.table, repaired)
-}
-
-fn free_cells(original: Table, locks: [Pair]) -> List<(Int, Int)> {
-  var free = List<(Int, Int)>()
-  for i, a in original.labels {
-    for j, b in original.labels[..i] {
-      if not locks.has(Pair(a, b)) and not locks.has(Pair(b, a)) { free.push((i, j)) }
-    }
-  }
-
-  free
-}
-
-// The root of the changes' cost, where a change of 1 to the most trusted pair costs 1.
-fn distance(original: Table, rows: [List<F64>], weights: [F64]) -> F64 {
-  var cost = 0.0, unit = 0.0
-  for i, row in rows {
-    for j in 0..i {
-      cost += weights[i] * weights[j] * (row[j] - original.rows[i][j]).powi(2)
-      unit = max(unit, weights[i] * weights[j])
-    }
-  }
-
-  (cost / unit).sqrt()
-}
-
-// Compares a repair with the independent method's, even if the locks leave no room. That method
-// needs some, so it gets the least raise of the diagonal that it can start from. The `truth`
-// that the locks came from may need less than the repair does.
-fn expect_nearest(
-  original: Table,
-  locks: [Pair],
-  weights: [F64],
-  repaired: Table,
-  share: F64 = 1e-3,
-  truth: Table? = none,
-) {
-  var raise = 1e-13, start = copy (truth else repaired).rows
-  while not reference.is_above(start, -raise / 2.0) { raise *= 2.0 }
-  for i, edit row in start { row[i] += raise }
-  best = reference.nearest(original.rows, weights, free_cells(original, locks), start)
-  least = distance(original, best, weights)
-  expect (distance(original, repaired.rows, weights) - least).abs() <= share * max(least, 1.0)
 }
 
 fn expect_finds_known_answer(
@@ -301,11 +238,6 @@ test "a tight ring gets the right verdict when a side is a hair short of 1 or -1
   expect_right_verdict([-0.78877078, -0.99999991133, 0.19506997, 0.75956186])
   expect_right_verdict([-0.99999998951, -0.72739698, 0.65762272, -0.03864395])
   expect_right_verdict([0.03894791, 0.9849681, 0.21801393, 0.99999990985])
-}
-
-// What the independent method says of keeping just these locks.
-fn verdict_on(original: Table, locks: [Pair]) -> reference.Verdict {
-  reference.verdict(original.rows, free_cells(original, locks))
 }
 
 fn expect_fair_blame(mixed: samples.Mixed, weights: [F64] = []) {
@@ -673,15 +605,12 @@ test "a repair is still the nearest beside unrelated variables, however much the
   expect failures <= 2
 }
 
-// The README's promise, which lets a simulation use plain Cholesky.
-fn expect_margin(repaired: Table) { expect reference.is_above(repaired.rows, 5e-9) }
-
 test "a table with roomy locks and very uneven trust isn't left singular" {
   var rng = random.new(1)
   truth = samples.measured(edit rng, 15, 45)
   guesses = guessed(edit rng, 15)
   mixed = samples.mix(truth, guesses, (_, _) => rng.chance(0.3))
-  expect_margin(repair(mixed.table, trusting([1e6; 5]), mixed.locks).table)
+  expect has_margin(repair(mixed.table, trusting([1e6; 5]), mixed.locks).table)
 }
 
 // With 999 rounds, Newton's method isn't tried, so some of these are polished, and some fail.
@@ -705,7 +634,7 @@ test "if the locks leave room, a repair has its margin, whichever search finds i
       continue
     }
 
-    expect_margin(repaired.table)
+    expect has_margin(repaired.table)
     repairs += 1
   }
 

@@ -1,5 +1,6 @@
 import math
 import random
+import ./checks { variance_of }
 import ./reference
 import ./samples { labeled, triangle }
 
@@ -39,12 +40,6 @@ fn expect_true_formula(original: Table) {
   })
 
   expect variance_of(terms, original) < 0.0
-}
-
-fn variance_of(terms: [Term], original: Table) -> F64 {
-  math.sum_of(terms, a => math.sum_of(terms, b => {
-    a.weight * b.weight * (original.get(a.label, b.label) else panic("the labels are the table's"))
-  }))
 }
 
 test "the formula that's printed for a barely invalid table has a negative variance" {

@@ -1,4 +1,5 @@
 import random
+import ./checks { expect_near }
 import ./samples { triangle }
 
 test "by itself, it finds a known answer to within 1e-4 in each entry" (seed: u32) {
@@ -7,9 +8,7 @@ test "by itself, it finds a known answer to within 1e-4 in each entry" (seed: u3
   trust = List.filled_by(8, _ => F64(1000).pow(rng.float()))
   original = samples.spoiled(edit rng, answer, 4, trust, (i, j) => i - j == 1).table
   (repaired, _) = nearest(original, trust, Locks(List.filled_by(7, i => (i, i + 1))), 0, 300)
-  for i, row in answer.rows {
-    for j, value in row { expect (repaired.rows[i][j] - value).abs() <= 1e-4 }
-  }
+  expect_near(repaired, answer, 1e-4)
 }
 
 test "it stops when its rounds run out" {

@@ -1,9 +1,9 @@
 import correlation { Pair, RepairError, Table, publish, repair }
 import random
+import /src/checks { has_lock, verdict_on }
 import /src/matrices
 import /src/reference
 import /src/samples { beside, labeled, lower, pairs_at }
-import ./publish as publishing { has_lock }
 
 // The locks that a repair names as impossible, if it does. Publishing has to name the same ones.
 fn named_by(original: Table, locks: [Pair], max_rounds: Size = 10_000) -> List<Pair>? {
@@ -144,8 +144,7 @@ test "the named locks are the plainest mistake, are linked, and can't hold toget
 
   expect plainest.is_empty() or plainest.has(named)
   expect are_linked(named)
-  free = samples.mix(original, original, (i, j) => has_lock(original, named, i, j)).free
-  expect reference.verdict(original.rows, free) == :impossible
+  expect verdict_on(original, named) == :impossible
 }
 
 test "locks that are only off by the table's allowance for rounding aren't named" {

@@ -1,10 +1,10 @@
 import correlation { Pair, PublishError, Table, publish, repair }
 import random
+import /src/checks { cost, has_lock, has_margin, leaves_room }
 import /src/decimals { Places }
 import /src/matrices
-import /src/reference
 import /src/samples { alike, labeled, lower, pairs_at, triangle, trusting }
-import ./publish as publishing { checked, excess, has_lock, has_margin }
+import ./publish as publishing { checked, excess }
 
 test "a small correlation is published as a zero that isn't negative" {
   original = triangle(0.314, -0.032, 0.268)
@@ -236,8 +236,7 @@ test "no table is found if the locks force an entry to be below the cutoff, but 
 
 // Whether the independent method can keep the locks and the zeros, with no eigenvalue below 0.02.
 fn allows_zeros(by_hand: Table, free: [(Int, Int)]) -> Bool {
-  stretched = by_hand.rows.map(row => row.map(entry => entry / 0.98))
-  reference.verdict(stretched, free.filter(((i, j)) => by_hand.rows[i][j] != 0.0)) == :possible
+  leaves_room(by_hand, free.filter(((i, j)) => by_hand.rows[i][j] != 0.0), 0.02)
 }
 
 test "if the locks come from a table that meets the cutoff, one is found, with the zeros they allow" {
@@ -314,7 +313,7 @@ test "a singular block of locks doesn't cost the other variables their correlati
 // With equal trust.
 fn typical_change(original: Table, changed: Table) -> F64 {
   size = original.rows.size
-  (publishing.cost(original, changed, List.filled(size, 1.0)) / F64(size * (size - 1) / 2)).sqrt()
+  (cost(original, changed.rows, List.filled(size, 1.0)) / F64(size * (size - 1) / 2)).sqrt()
 }
 
 test "an exact zero that the locks allow stays beside a lock at 1" {

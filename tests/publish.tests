@@ -1,15 +1,9 @@
 import correlation { Pair, Publication, PublishError, RepairError, Table, publish, repair }
 import random
+import /src/checks { cost, expect_true_changes, has_lock, has_margin, leaves_room }
 import /src/decimals { Places }
 import /src/reference
 import /src/samples { alike, labeled, pairs_at, triangle, trusting }
-
-pub fn has_margin(source: Table) -> Bool { reference.is_above(source.rows, 5e-9) }
-
-pub fn has_lock(source: Table, locks: [Pair], i: Int, j: Int) -> Bool {
-  (first, second) = (source.labels[i], source.labels[j])
-  locks.has(Pair(first, second)) or locks.has(Pair(second, first))
-}
 
 // Publishes a table, and tests the rules that hold for every result.
 pub fn checked(
@@ -44,22 +38,8 @@ pub fn checked(
     expect with_cutoff.table.rows == rows and with_cutoff.changes.is_empty()
   }
 
-  expect_true_changes(original, published)
+  expect_true_changes(original, published.table, published.changes)
   published
-}
-
-fn expect_true_changes(original: Table, published: Publication) {
-  var replayed = copy original.rows
-  for k, change in published.changes {
-    i = original.labels.find(change.pair.first) else panic("the label is the table's")
-    j = original.labels.find(change.pair.second) else panic("the label is the table's")
-    expect i < j and change.before == replayed[i][j] and change.after != change.before
-    expect k == 0 or change.amount() <= published.changes[k - 1].amount()
-    replayed[i][j] = change.after
-    replayed[j][i] = change.after
-  }
-
-  expect replayed == published.table.rows
 }
 
 test "a valid table is just rounded, if that leaves it the margin" {
@@ -120,17 +100,6 @@ test "a failure to publish gives the places" {
   expect "{PublishError.no_table_found(1)}" == "no valid table was found at 1 decimal place"
 }
 
-pub fn cost(original: Table, changed: Table, weights: [F64]) -> F64 {
-  var total = 0.0
-  for i, row in changed.rows {
-    for j in 0..i {
-      total += weights[i] * weights[j] * (row[j] - original.rows[i][j]).powi(2)
-    }
-  }
-
-  total
-}
-
 // By how many steps a published table's typical change exceeds the repair's.
 pub fn excess(
   original: Table,
@@ -145,7 +114,8 @@ pub fn excess(
   }
 
   repaired = repair(original, trusting(weights), locks).table
-  further = cost(original, published, weights).sqrt() - cost(original, repaired, weights).sqrt()
+  further =
+    cost(original, published.rows, weights).sqrt() - cost(original, repaired.rows, weights).sqrt()
   further / total_weight.sqrt() * F64(10).powi(places)
 }
 
@@ -157,7 +127,7 @@ test "a correlation isn't rounded to 1, which has no margin" {
 test "an invalid table isn't rounded to a singular one" {
   original = triangle(0.9, 0.9, -0.9)
   published = checked(original, 2)
-  expect has_margin(published.table) and cost(original, published.table, [1.0; 3]) <= 0.505
+  expect has_margin(published.table) and cost(original, published.table.rows, [1.0; 3]) <= 0.505
   expect published.conflict is some(conflict) and conflict.variance.is_near(-0.8, 1e-12)
 }
 
@@ -217,7 +187,7 @@ test "the README's table keeps its lock and stays near, though its rounded repai
   repaired = repair(original, trusting(weights), locks).table
   expect not samples.rounded(repaired, 2).is_valid()
   published = checked(original, 2, trusting(weights), locks).table
-  expect has_margin(published) and cost(original, published, weights) <= 0.231
+  expect has_margin(published) and cost(original, published.rows, weights) <= 0.231
 }
 
 pub fn expect_margin_within(steps: F64, original: Table, places: Int, locks: [Pair] = []) {
@@ -304,12 +274,6 @@ test "a yield curve of forty points is published within three steps" {
   expect_margin_within(3.0, samples.curve(40, 0.6), each(2, 4, 6))
 }
 
-// Whether the independent method can keep the locks with no eigenvalue below this.
-fn leaves_room(mixed: samples.Mixed, room: F64) -> Bool {
-  stretched = mixed.table.rows.map(row => row.map(entry => entry / (1.0 - room)))
-  reference.verdict(stretched, mixed.free) == :possible
-}
-
 test "if scattered locks leave two steps of room, a table with the margin is found" (
   seed: u32,
   places: Places,
@@ -322,7 +286,7 @@ test "if scattered locks leave two steps of room, a table with the margin is fou
   guesses = samples.guessed(edit rng, size)
   mixed = samples.mix(rounded, guesses, (_, _) => rng.chance(0.4))
   trust = trusting(List.filled_by(size, _ => F64(1000).pow(rng.float())))
-  if leaves_room(mixed, 2.0 * F64(0.1).powi(places)) {
+  if leaves_room(mixed.table, mixed.free, 2.0 * F64(0.1).powi(places)) {
     expect has_margin(checked(mixed.table, places, trust, mixed.locks).table)
   }
 }
