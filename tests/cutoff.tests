@@ -4,7 +4,7 @@ import /src/checks { cost, has_lock, has_margin, leaves_room }
 import /src/decimals { Places }
 import /src/matrices
 import /src/samples { alike, labeled, lower, pairs_at, triangle, trusting }
-import ./publish as publishing { checked, excess }
+import ./helpers { checked, excess }
 
 test "a small correlation is published as a zero that isn't negative" {
   original = triangle(0.314, -0.032, 0.268)

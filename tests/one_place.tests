@@ -1,7 +1,7 @@
 import random
 import /src/matrices
 import /src/samples
-import ./publish as publishing { expect_margin_within }
+import ./helpers { expect_margin_within }
 
 test "a valid table of a hundred variables isn't flattened at one place" {
   set_time_limit(120s)

@@ -3,7 +3,7 @@ import random
 import /src/decimals { Places }
 import /src/matrices
 import /src/samples { beside, lower, pairs_at, trusting }
-import ./publish as publishing { checked }
+import ./helpers { checked }
 
 fn expect_added_pair_stays(
   entry: F64,
