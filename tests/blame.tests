@@ -1,9 +1,12 @@
+// When locks are called impossible, and which ones are named.
+
 import correlation { Pair, RepairError, Table, publish, repair }
+import math
 import random
-import /src/checks { has_lock, verdict_on }
+import /src/checks { expect_nearest, has_lock, verdict_on }
 import /src/matrices
 import /src/reference
-import /src/samples { beside, labeled, lower, pairs_at }
+import /src/samples { beside, guessed, labeled, lower, pairs_at, triangle, trusting }
 
 // The locks that a repair names as impossible, if it does. Publishing has to name the same ones.
 fn named_by(original: Table, locks: [Pair], max_rounds: Size = 10_000) -> List<Pair>? {
@@ -41,11 +44,11 @@ test "one that's impossible by itself is named alone" {
 }
 
 test "unrelated locks at 1 aren't named along with an impossible ring" {
-  ring = pairs_at([(0, 1), (0, 3), (1, 2), (2, 3)])
+  sides = pairs_at([(0, 1), (0, 3), (1, 2), (2, 3)])
   var original = lower([[0.9], [0.0, 0.9], [-0.9, 0.0, 0.9]])
   for _ in 0..20 { original = beside(original, lower([[1.0]])) }
   copies = pairs_at(List.filled_by(20, k => (4 + 2 * k, 5 + 2 * k)))
-  expect named_by(original, ring + copies) == ring
+  expect named_by(original, sides + copies) == sides
 }
 
 test "of the locks that are impossible by themselves, only the first in the table's order is named" {
@@ -150,14 +153,146 @@ test "the named locks are the plainest mistake, are linked, and can't hold toget
 test "locks that are only off by the table's allowance for rounding aren't named" {
   nearly = each(lower([[1.0 + 6e-13], [0.0, 0.0]]), lower([[-0.5], [-0.5, -0.5 - 9e-13]]))
   original = beside(nearly, lower([[0.9], [0.0, 0.9], [-0.9, 0.0, 0.9]]))
-  ring = pairs_at([(3, 4), (3, 6), (4, 5), (5, 6)])
+  sides = pairs_at([(3, 4), (3, 6), (4, 5), (5, 6)])
   _ = repair(
     original,
-    locks: pairs_at([(0, 1), (0, 2), (1, 2)]) + ring,
+    locks: pairs_at([(0, 1), (0, 2), (1, 2)]) + sides,
   ) catch :impossible_locks(named) {
-    expect named == ring
+    expect named == sides
     return
   }
 
   panic("the ring was kept")
+}
+
+fn failure_text(original: Table, locks: [Pair]) -> Text? {
+  _ = repair(original, locks: locks) catch e { return "{e}" }
+  none
+}
+
+test "impossible locks are named, and an innocent one isn't" {
+  original = labeled([
+    [1.0, 0.9, 0.9, 0.1],
+    [0.9, 1.0, -0.9, 0.0],
+    [0.9, -0.9, 1.0, 0.0],
+    [0.1, 0.0, 0.0, 1.0],
+  ])
+
+  expect failure_text(original, pairs_at([(0, 1), (0, 2), (0, 3), (1, 2)]))
+    == "no valid table can keep these locks: v0 and v1; v0 and v2; v1 and v2"
+}
+
+test "a lock beyond 1 is impossible" {
+  expect failure_text(
+    triangle(each(1.01, 1.0 + 1e-11, -1e200, F64.max_value()), 0.2, 0.3),
+    pairs_at([(0, 1)]),
+  ) == "no valid table can keep these locks: v0 and v1"
+}
+
+// Four variables, with a correlation for each side of a square.
+fn ring(sides: [F64]) -> Table {
+  labeled([
+    [1.0, sides[0], 0.3, sides[3]],
+    [sides[0], 1.0, sides[1], -0.6],
+    [0.3, sides[1], 1.0, sides[2]],
+    [sides[3], -0.6, sides[2], 1.0],
+  ])
+}
+
+const ring_sides = [(0, 1), (1, 2), (2, 3), (0, 3)]
+
+// A ring's sides can all hold exactly if this isn't negative (Barrett, Johnson and Tarazaga, 1993).
+fn room_in_ring(sides: [F64]) -> F64 {
+  angles = sides.map(side => side.acos())
+  var room = math.pi
+  for angle in angles {
+    excess = math.sum(angles) - 2.0 * angle
+    room = min(room, min(excess, math.tau - excess))
+  }
+
+  room
+}
+
+fn expect_right_verdict(sides: [F64]) {
+  if room_in_ring(sides) >= -1e-12 {
+    repaired = repair(ring(sides), locks: pairs_at(ring_sides))
+    expect_nearest(ring(sides), pairs_at(ring_sides), [1.0; 4], repaired.table)
+  } else {
+    expect repair(ring(sides), locks: pairs_at(ring_sides)) fails :impossible_locks(_)
+  }
+}
+
+test "a ring of locks is called impossible exactly when it is" (seed: u32) {
+  var rng = random.new(seed)
+  expect_right_verdict(List.filled_by(4, _ => (math.pi * rng.float()).cos()))
+}
+
+test "a tight ring gets the right verdict when a side is a hair short of 1 or -1" {
+  expect_right_verdict([-0.78877078, -0.99999991133, 0.19506997, 0.75956186])
+  expect_right_verdict([-0.99999998951, -0.72739698, 0.65762272, -0.03864395])
+  expect_right_verdict([0.03894791, 0.9849681, 0.21801393, 0.99999990985])
+}
+
+test "every ring of round numbers is repaired or refused rightly, even if it has no room to spare" {
+  set_time_limit(120s)
+  values = [-1.0, -0.8, 0.0, 0.6, 0.8, 1.0]
+  for n in 0..6 * 6 * 6 * 6 {
+    sides = [values[n % 6], values[n / 6 % 6], values[n / 36 % 6], values[n / 216]]
+    expect_right_verdict(sides)
+  }
+}
+
+test "a ring is impossible if its locks at 1 force two different values on one entry" {
+  expect failure_text(ring([1.0, 1.0, 0.5, 0.3]), pairs_at(ring_sides))
+    == "no valid table can keep these locks: v0 and v1; v0 and v3; v1 and v2; v2 and v3"
+}
+
+fn expect_fair_blame(mixed: samples.Mixed, weights: [F64] = []) {
+  _ = repair(mixed.table, trusting(weights), mixed.locks) catch :impossible_locks(named) {
+    expect named.all(pair => mixed.locks.has(Pair(pair.second, pair.first)))
+    expect verdict_on(mixed.table, named) == :impossible
+    return
+  }
+
+  expect verdict_on(mixed.table, mixed.locks) != :impossible
+}
+
+test "scattered locks are kept, or those that are named can't hold by themselves" (seed: u32) {
+  var rng = random.new(seed)
+  size = rng.between(4, 9)
+  share = 0.2 + 0.6 * rng.float()
+  guesses = guessed(edit rng, size)
+  weights = List.filled_by(size, _ => F64(1000).pow(rng.float()))
+
+  // With no three variables all locked, only the search can find the contradiction.
+  has_triangles = rng.chance(0.3)
+  mixed = samples.mix(guesses, guesses, (i, j) => if has_triangles {
+    rng.chance(share)
+  } else {
+    (i + j) % 2 == 1 and rng.chance(0.8)
+  })
+
+  expect_fair_blame(mixed, weights)
+}
+
+test "so it is when singular locks are part of the contradiction" (seed: u32) {
+  var rng = random.new(seed)
+  size = rng.between(5, 8)
+  truth = samples.measured(edit rng, size, rng.between(1, 2))
+  guesses = samples.mix(truth, guessed(edit rng, size), (i, _) => i < 3).table
+  expect_fair_blame(samples.mix(guesses, guesses, (i, _) => i < 3 or rng.chance(0.3)))
+}
+
+test "so it is with locks of round numbers, which often leave no room to spare" (seed: u32) {
+  var rng = random.new(seed)
+  size = rng.between(5, 8)
+  values = [-1.0, -0.8, -0.6, -0.5, 0.0, 0.0, 0.5, 0.6, 0.8, 1.0]
+  rounded = matrices.mirrored(matrices.build(size, (i, j) => if i == j {
+    1.0
+  } else {
+    values[rng.below(10)]
+  }))
+
+  guesses = guessed(edit rng, size)
+  expect_fair_blame(samples.mix(labeled(rounded), guesses, (_, _) => rng.chance(0.35)))
 }
