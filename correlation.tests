@@ -282,7 +282,7 @@ test "the repair around a singular block is near the independent method's" (seed
   expect_nearest_around_singular_block(seed)
 }
 
-test "a singular block whose answer is sensitive to loosening" {
+test "a singular block gets the nearest repair, even if that's sensitive to loosening it" {
   expect_nearest_around_singular_block(3458367608)
 }
 
@@ -319,13 +319,13 @@ test "a pin isn't kept if, through other locks, it drags a free entry by 0.44" {
   expect_nearest_with_scattered_locks(edit rng, truth, 0.7, 10.0)
 }
 
-test "nor is a pin of two variables that are almost alike, if it drags one by 0.04" {
+test "a pin of two variables that are almost alike isn't kept if it drags a free entry by 0.04" {
   var rng = random.new(579)
   truth = samples.measured(edit rng, 7, 2)
   expect_nearest_with_scattered_locks(edit rng, truth, 0.5, 1.0)
 }
 
-test "with too few rounds to do without such a pin, the repair fails and doesn't keep it" {
+test "with too few rounds to do without a pin that drags a free entry, the repair fails" {
   var rng = random.new(1681)
   truth = repair(guessed(edit rng, 6)).table
   expect expect_nearest_with_scattered_locks(edit rng, truth, 0.7, 10.0, 400) fails :not_converged(

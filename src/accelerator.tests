@@ -3,7 +3,7 @@ test "the first move is the estimated step" {
   expect steps.next([1.0, 2.0], [0.5, -0.25], wanted => [wanted[0], 2.0 * wanted[1]]) == [1.5, 1.5]
 }
 
-test "it settles quickly where plain steps would take millions of rounds" {
+test "the accelerator settles quickly where plain steps would take millions of rounds" {
   rates = [1.0, 1e-3, 1e-6]
   var steps = Accelerator(), point = List.filled(3, 0.0)
   for _ in 0..60 {

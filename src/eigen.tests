@@ -14,13 +14,13 @@ fn expect_decomposes(matrix: Matrix, scale: F64 = 1.0) {
   }
 }
 
-test "a known spectrum" {
+test "a matrix's known eigenvalues are found" {
   pairs = decompose([[1.0, 1.0, 0.0], [1.0, 1.0, 1.0], [0.0, 1.0, 1.0]])
   root = F64(2).sqrt()
   for i, value in [1.0 - root, 1.0, 1.0 + root] { expect (pairs[i].value - value).abs() <= 1e-14 }
 }
 
-test "repeated eigenvalues" {
+test "a matrix with repeated eigenvalues is rebuilt from its eigenpairs" {
   size = each(0, 1, 2, 7, 40)
   entry = each(0.0, 1.0, -0.3)
   expect_decomposes(matrices.build(size, (_, _) => entry))

@@ -75,7 +75,7 @@ test "the conflict in guesses is the most negative combination, scaled and in or
   expect_true_conflict(samples.guessed(edit rng, size))
 }
 
-test "so is the conflict from one wrong entry, however small or large the mistake" (seed: u32) {
+test "the conflict from one wrong entry is true, however small or large the mistake" (seed: u32) {
   var rng = random.new(seed)
   size = rng.between(2, 20)
   observations = rng.between(1, size)

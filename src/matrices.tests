@@ -1,9 +1,9 @@
 import random
 import ./samples { alike_rows }
 
-test "independent variables pass" { expect can_factor(identity(each(0, 1, 5))) }
+test "independent variables pass the factoring check" { expect can_factor(identity(each(0, 1, 5))) }
 
-test "a singular matrix passes, and one that's just past it doesn't" {
+test "a singular matrix passes the factoring check, and one that's just past it doesn't" {
   size = each(2, 3, 10, 60)
   lowest = -1.0 / F64(size - 1)
   expect can_factor(alike_rows(size, 1.0)) and can_factor(alike_rows(size, lowest))
@@ -11,7 +11,7 @@ test "a singular matrix passes, and one that's just past it doesn't" {
   expect not can_factor(alike_rows(size, lowest - 1e-10))
 }
 
-test "a number that's huge or isn't finite doesn't pass" {
+test "a number that's huge or isn't finite fails the factoring check" {
   expect not can_factor(alike_rows(3, each(F64.max_value(), F64.infinity(), F64.nan())))
 }
 

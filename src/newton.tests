@@ -2,7 +2,7 @@ import random
 import ./checks { expect_near }
 import ./samples { triangle }
 
-test "by itself, it finds a known answer to within 1e-4 in each entry" (seed: u32) {
+test "Newton's method by itself finds a known answer to within 1e-4 in each entry" (seed: u32) {
   var rng = random.new(seed)
   answer = samples.measured(edit rng, 8, 4)
   trust = List.filled_by(8, _ => F64(1000).pow(rng.float()))
@@ -11,10 +11,10 @@ test "by itself, it finds a known answer to within 1e-4 in each entry" (seed: u3
   expect_near(repaired, answer, 1e-4)
 }
 
-test "it stops when its rounds run out" {
+test "Newton's method stops when its rounds run out" {
   expect nearest(triangle(1.0, 0.0, 1.0), [1.0; 3], Locks([]), 500, 505) fails :not_converged(505)
 }
 
-test "it isn't offered for a table that would take too much memory" {
+test "Newton's method isn't offered for a table that would take too much memory" {
   expect cost_in_rounds(300, Locks([])) == 300 and cost_in_rounds(400, Locks([])) is none
 }

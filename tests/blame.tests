@@ -37,7 +37,7 @@ test "one mistyped entry in a locked table is shown by three locks" {
   expect named == pairs_at([(0, 1), (0, 2), (1, 2)])
 }
 
-test "one that's impossible by itself is named alone" {
+test "a mistyped lock that's impossible by itself is named alone" {
   named = named_for_mistyped(-3.0)
   expect named.size == 1
   expect named == pairs_at([(0, 1)])
@@ -275,7 +275,7 @@ test "scattered locks are kept, or those that are named can't hold by themselves
   expect_fair_blame(mixed, weights)
 }
 
-test "so it is when singular locks are part of the contradiction" (seed: u32) {
+test "locks around a singular group are kept, or those that are named can't hold" (seed: u32) {
   var rng = random.new(seed)
   size = rng.between(5, 8)
   truth = samples.measured(edit rng, size, rng.between(1, 2))
@@ -283,7 +283,8 @@ test "so it is when singular locks are part of the contradiction" (seed: u32) {
   expect_fair_blame(samples.mix(guesses, guesses, (i, _) => i < 3 or rng.chance(0.3)))
 }
 
-test "so it is with locks of round numbers, which often leave no room to spare" (seed: u32) {
+// These often leave no room to spare.
+test "locks of round numbers are kept, or those that are named can't hold" (seed: u32) {
   var rng = random.new(seed)
   size = rng.between(5, 8)
   values = [-1.0, -0.8, -0.6, -0.5, 0.0, 0.0, 0.5, 0.6, 0.8, 1.0]

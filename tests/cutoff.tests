@@ -172,12 +172,12 @@ test "an expert table stays about as near as one that's blanked by hand" {
   expect_room_within(0.2, samples.expert(edit rng, 60), places, cutoff)
 }
 
-test "so does a yield curve whose ends are barely related" {
+test "a yield curve with barely related ends stays about as near as one that's blanked by hand" {
   set_time_limit(120s)
   expect_room_within(0.5, samples.curve(40, 0.02), each(2, 6), each(0.05, 0.2))
 }
 
-test "so does a table that adds variables to a locked published one" {
+test "a table that extends a locked published one stays about as near as if blanked by hand" {
   set_time_limit(120s)
   places = each(2, 4)
   var rng = random.new(1)
@@ -370,7 +370,7 @@ test "a lock at 0.999 doesn't cost the large correlations that needn't move" {
   expect 0.78 <= rows[0][3] <= 0.82 and 0.78 <= rows[1][3] <= 0.82
 }
 
-test "nor does a singular block of locks" {
+test "a singular block of locks doesn't cost the large correlations that needn't move" {
   original = lower([[0.6], [0.8, 0.0], [0.75, 0.0, 0.25], [-0.25, 0.25, 0.25, -0.25]])
   published = checked(original, 2, locks: pairs_at([(0, 1), (0, 2), (1, 2)]), cutoff: 0.05).table
   expect published.rows[2][4] == 0.0 and typical_change(original, published) <= 0.19
@@ -393,7 +393,7 @@ test "a cutoff costs expert tables little beside a lock at 0.999" {
   }
 }
 
-test "so it does beside tight or singular locks of every kind, at any places that they fit" {
+test "a cutoff costs expert tables little beside tight or singular locks, at any places they fit" {
   set_time_limit(120s)
   (block, least_places) = each(
     (alike(2, 0.98), 2),

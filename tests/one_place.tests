@@ -25,7 +25,7 @@ test "large tables of one or two factors are within a step at one place, in any 
   expect_margin_within(1.0, samples.labeled(two), 1)
 }
 
-test "so are those with a few locks" {
+test "large tables of one factor with a few locks are within a step at one place" {
   set_time_limit(120s)
   var rng = random.new(each(0..4))
   original = samples.rising(120)

@@ -143,19 +143,19 @@ test "expert tables of twelve variables are published within a step of their rep
   }
 }
 
-test "so is an expert table of two hundred variables" {
+test "an expert table of two hundred variables is published within a step of its repair" {
   set_time_limit(120s)
   var rng = random.new(1)
   expect_margin_within(1.0, samples.expert(edit rng, 200), each(1, 2, 4, 6))
 }
 
-test "so is an expert table of 150 variables at one place, which is the closest call" {
+test "an expert table of 150 variables is within a step at one place, which is the closest call" {
   set_time_limit(120s)
   var rng = random.new(each(0..3))
   expect_margin_within(0.95, samples.expert(edit rng, 150), 1)
 }
 
-test "so is an expert table of a hundred variables, with twenty of them locked" {
+test "an expert table of a hundred variables, with twenty locked, is within a step of its repair" {
   set_time_limit(120s)
   var rng = random.new(1)
   halves = alike(100, 0.5)
