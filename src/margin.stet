@@ -4,7 +4,7 @@
 // and a caller's own Cholesky routine would refuse that. So their table is repaired once more. It
 // has only a hair to move, so trust hardly matters, and equal trust settles soonest.
 
-import ./accelerator { Accelerator }
+import ./alternation { Alternation }
 import ./locks { Locks }
 import ./matrices { Matrix }
 import ./projection { Problem }
@@ -35,19 +35,16 @@ pub fn add(
     return (repaired, rounds_used)
   }
 
-  var correction = problem.no_correction(), steps = Accelerator(), round = rounds_used
+  var projections = Alternation(problem), round = rounds_used
   while round < min(max_rounds, rounds_used + most_rounds) {
     round += 1
-    projected = problem.project(correction) else break
+    projected = projections.next_round() else break
     if projected.error <= problem.tolerance {
       raised = locked.restore(original, projected.matrix)
       is_slight = matrices.largest_difference(raised.rows, repaired.rows) <= most_change
       if is_slight and raised.is_valid() and is_near_enough(raised.rows) { return (raised, round) }
       break
     }
-
-    correction =
-      steps.next(correction, projected.shortfall, wanted => projected.responses.step_for(wanted))
   }
 
   (repaired, round)

@@ -1,7 +1,7 @@
 // Tables that keep the locks, and have room for the errors of rounding.
 
 import math
-import ./accelerator { Accelerator }
+import ./alternation { Alternation }
 import ./eigen
 import ./groups
 import ./links
@@ -119,18 +119,16 @@ pub fn nearest_above(floor: Matrix, valid: Table, trust: [F64], locked: Locks) -
   var problem = Problem(valid, trust, locked, :exactly_flat) catch _ { return none }
   problem.set_floor(floor)
 
-  var correction = problem.no_correction(), steps = Accelerator()
+  var projections = Alternation(problem)
   var closest: Matrix? = none, least_error = F64.infinity()
   for _ in 0..most_rounds {
-    projected = problem.project(correction) else break
+    projected = projections.next_round() else break
     if projected.error < least_error {
       closest = locked.restore(valid, projected.matrix).rows
       least_error = projected.error
     }
 
     if projected.error <= problem.tolerance { break }
-    correction =
-      steps.next(correction, projected.shortfall, gaps => projected.responses.step_for(gaps))
   }
 
   closest

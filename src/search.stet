@@ -5,7 +5,7 @@
 // naively, that ends at some valid table. It ends at the nearest one if each round starts again
 // from the original, plus a correction that adds up what all the restoring has done so far.
 
-import ./accelerator { Accelerator }
+import ./alternation { Alternation }
 import ./blame
 import ./eigen
 import ./failures { RepairError }
@@ -109,11 +109,11 @@ fn alternate(
   claim if succeeds { locked.allow_repair(original, result.0) }
   claim if fails :impossible_locks(named) { locked.allow_blame(original.labels, named) }
 
-  var correction = problem.no_correction(), steps = Accelerator(), round = rounds_used
+  var projections = Alternation(problem), round = rounds_used
   var closest: Closest? = none
   while round < max_rounds {
     round += 1
-    projected = problem.project(correction) else break
+    projected = projections.next_round() else break
     if projected.error <= problem.tolerance {
       restored = locked.restore(original, projected.matrix)
       if restored.is_valid() {
@@ -132,8 +132,6 @@ fn alternate(
     }
 
     if closest is some(best) and round - best.round >= patience { break }
-    correction =
-      steps.next(correction, projected.shortfall, wanted => projected.responses.step_for(wanted))
   }
 
   best = closest else fail :not_converged(round)
