@@ -6,33 +6,18 @@
 // fewer.
 
 import math
+import ./line_search { Line }
 import ./matrices { add_multiple }
 
-// A step is accepted once the slope along it has fallen to between these shares of what it was.
-// Only slopes are compared, since near the answer rounding swamps differences in the function
-// itself.
-const steepest_accepted = 0.9
-const most_overshoot = -0.5
+// How many moves are remembered.
+const most_moves = 30
 
 // A change to the correction, and how much the shortfall dropped with it.
 type Move { step: List<F64>, drop: List<F64>, curvature: F64 }
 
-// A search for a good distance along one direction.
-type Line {
-  start: List<F64>,
-  shortfall: List<F64>,
-  direction: List<F64>,
-  distance: F64 = 1.0,
-  too_near: F64 = 0.0,
-  too_far: F64? = none,
-}
+pub type Accelerator { moves: List<Move>, line: Line? }
 
-pub type Accelerator { memory: Size, moves: List<Move>, line: Line? }
-
-// `memory` is how many moves it remembers. With none, it only chooses how far each step goes.
-pub fn Accelerator.new(memory: Size = 30) -> Accelerator {
-  Accelerator { memory, moves: [], line: none }
-}
+pub fn Accelerator.new() -> Accelerator { Accelerator { moves: [], line: none } }
 
 // Takes the last correction and the shortfall that it left, and returns the next one to try.
 // `step_for` estimates the step that makes up a shortfall, and has to be linear and positive
@@ -44,32 +29,17 @@ pub fn Accelerator.next(
   step_for: fn([F64]) -> List<F64>,
 ) -> List<F64> {
   if edit @line is some(line) {
-    slope = math.dot(shortfall, line.direction) / math.dot(line.shortfall, line.direction)
-    if not (most_overshoot <= slope <= steepest_accepted) {
-      line.adjust(slope)
-      return line.point()
-    }
-
-    step = line.direction.map(entry => entry * line.distance)
+    if line.retry(shortfall) is some(point) { return point }
+    step = line.step()
     drop = List.filled_by(shortfall.size, k => line.shortfall[k] - shortfall[k])
     @moves.push(Move { curvature: math.dot(step, drop), step, drop })
-    if @moves.size > @memory { _ = @moves.remove(0) }
+    if @moves.size > most_moves { _ = @moves.remove(0) }
   }
 
-  fresh = Line { start: correction, shortfall, direction: extrapolate(@moves, shortfall, step_for) }
+  fresh = Line(correction, shortfall, extrapolate(@moves, shortfall, step_for))
 
   @line = fresh
   fresh.point()
-}
-
-// Goes further until it has passed the top, and then bisects.
-fn Line.adjust(edit self, slope: F64) {
-  if slope > 0.0 { @too_near = @distance } else { @too_far = @distance }
-  @distance = if @too_far is some(far) { (@too_near + far) / 2.0 } else { 4.0 * @distance }
-}
-
-fn Line.point(self) -> List<F64> {
-  List.filled_by(@start.size, k => @start[k] + @distance * @direction[k])
 }
 
 // The two-loop recursion of L-BFGS.

@@ -5,10 +5,10 @@
 // stages until the factoring check can't tell the difference.
 
 import math
-import ./accelerator { Accelerator }
 import ./blame
 import ./eigen { Eigenpair }
 import ./failures { RepairError }
+import ./line_search { Line }
 import ./locks { Locks }
 import ./margin
 import ./matrices { Matrix }
@@ -59,8 +59,8 @@ pub fn nearest(
   for stage, (slack, smoothing) in plan {
     problem = Problem.loosened(original, trust, locked, slack, smoothing)
     last_round = min(max_rounds, round + most_rounds_per_stage(size, locked))
-    var steps = Accelerator(memory: 0), settled: Matrix? = none
-    while settled is none {
+    var latest: Line? = none
+    loop {
       if round >= last_round { fail :not_converged(round) }
       round += 1
       projected = problem.project(correction) else fail :not_converged(round)
@@ -68,22 +68,24 @@ pub fn nearest(
         fail :impossible_locks(pairs)
       }
 
-      // With no memory, this only asks about the round's own shortfall, and only if it needs a new
-      // direction.
-      correction = steps.next(correction, projected.shortfall, _ => {
-        step = Step(problem, projected)
-        if step.settles(projected, slack, smoothing) { settled = step.matrix }
-        step.correction
-      })
-
-      if stage == plan.size - 1 and settled is some(matrix) {
-        restored = locked.restore(original, matrix)
-        if restored.is_valid() and problem.is_near_enough(projected, restored.rows) {
-          return margin.add(original, locked, restored, round, max_rounds, rows => {
-            problem.is_near_enough(projected, rows)
-          })
-        }
+      // A new step is costly, so it waits until the last one has gone a good distance.
+      if edit latest is some(line) and line.retry(projected.shortfall) is some(point) {
+        correction = point
+        continue
       }
+
+      step = Step(problem, projected)
+      fresh = Line(correction, projected.shortfall, step.correction)
+      correction = fresh.point()
+      latest = fresh
+      if not step.settles(projected, slack, smoothing) { continue }
+      if stage < plan.size - 1 { break }
+
+      restored = locked.restore(original, step.matrix)
+      if not (restored.is_valid() and problem.is_near_enough(projected, restored.rows)) { break }
+      return margin.add(original, locked, restored, round, max_rounds, rows => {
+        problem.is_near_enough(projected, rows)
+      })
     }
   }
 
