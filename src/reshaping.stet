@@ -18,6 +18,10 @@ import ./steering
 
 const rounds_per_stage = 30
 
+// Each stage keeps these shares of the last one's pull, and of its limit on a pair's weight.
+const pull_decay = 0.5
+const most_weight_decay = 0.4
+
 pub type Reshaping {
   blanked: read Matrix,
   roomiest: read Matrix,
@@ -97,8 +101,8 @@ pub fn Reshaping.advance(edit self, floor: Matrix) {
     @allow_entries()
   }
 
-  @pull *= 0.5
-  @most_weight *= 0.4
+  @pull *= pull_decay
+  @most_weight *= most_weight_decay
 }
 
 // A round adds nothing to a closed combination, so its floor has to be all of its variance.

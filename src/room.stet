@@ -81,17 +81,16 @@ fn factors_of(rows: Matrix, variables: [Int]) -> Matrix {
 pub fn with_locked_apart(rows: Matrix, locked: Locks) -> List<Matrix> {
   roots = links.roots(rows.size, locked.upper_cells(rows.size))
   has_lock = roots.map(root => roots.count(other => other == root) > 1)
+  from_each_other = with_zeros(rows, (i, j) => roots[i] != roots[j] and has_lock[i] and has_lock[j])
+  from_all = with_zeros(rows, (i, j) => roots[i] != roots[j] and (has_lock[i] or has_lock[j]))
   var steps = List<Matrix>()
-  for most_locked in [1, 0] {
-    apart = matrices.build(rows.size, (i, j) => {
-      is_kept = roots[i] == roots[j] or Int(has_lock[i]) + Int(has_lock[j]) <= most_locked
-      if is_kept { rows[i][j] } else { 0.0 }
-    })
-
-    if apart != rows { steps.push_unique(apart) }
-  }
-
+  if from_each_other != rows { steps.push(from_each_other) }
+  if from_all != rows { steps.push_unique(from_all) }
   steps
+}
+
+fn with_zeros(rows: Matrix, is_zero: fn(Int, Int) -> Bool) -> Matrix {
+  matrices.build(rows.size, (i, j) => if is_zero(i, j) { 0.0 } else { rows[i][j] })
 }
 
 // A floor for a table's eigenvalues, which is up to `wanted` above `least`. In no direction does it

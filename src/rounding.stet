@@ -34,6 +34,12 @@ const cluster_counts = [2, 4, 8, 16, 32]
 const most_stages = 12
 const room_growth = 1.5
 
+// The room has to cover the errors of rounding, and what the rounds haven't settled, which grows
+// with the cutoff. But room costs nearness, and later stages ask for more. So the first one divides
+// a generous estimate of each by these.
+const rounding_error_divisor = 4.0
+const unsettled_error_divisor = 50.0
+
 // How many sets of zeros are tried, where the locks don't allow them all.
 const most_tries = 8
 
@@ -197,7 +203,12 @@ fn Goal.hold_zeros(self, start: Matrix, roomiest: Matrix) -> Table? {
 
       // Where the zeros need a closed combination's room, the rounds can overshoot a long way.
       if count > 0 and best is some(found) { best = @nearer(best, @blend_toward(found.rows)) }
-      fewer = shape.held_after_release(@locked)
+
+      // Zeros are only let go once every search has failed, and one search's pressures are enough
+      // to choose them. Closing a combination adds pressure that the locks don't cause, and if any
+      // search closes fewer than the first, it's the last.
+      have_all_failed = best is none and count == closed_counts.last()
+      if have_all_failed { fewer = shape.held_after_release(@locked) }
     }
 
     if best is not none { return best }
@@ -215,8 +226,8 @@ fn Goal.is_slight(self, start: Matrix, found: Table) -> Bool {
 fn Goal.reshape(self, edit shape: Reshaping, roomiest: Matrix) -> Table? {
   claim @allows(result)
 
-  // The room has to cover the errors of rounding, and what the rounds haven't settled.
-  var wanted = max(F64(roomiest.size).sqrt() * decimals.step(@places) / 4.0, @cutoff / 50.0)
+  rounding_error = F64(roomiest.size).sqrt() * decimals.step(@places)
+  var wanted = max(rounding_error / rounding_error_divisor, @cutoff / unsettled_error_divisor)
   for _ in 0..most_stages {
     shape.advance(room.floor_for(roomiest, @trust, @least_eigenvalue(), wanted))
     if @round(shape.allowed) is some(found) { return found }

@@ -68,29 +68,46 @@ fn shifts_for_row(
   var strain = RowStrain { inverse, row: i, slopes, shifts: List.filled(errors.size, 0.0) }
   for shift in [step, -step] {
     for j in 0..errors.size {
-      if is_free[j] { strain.shift_if_lower(j, shift, j, 0.0) }
+      if is_free[j] { strain.shift_one_if_lower(j, shift) }
     }
 
     // A lock can tie two variables so closely that neither of their entries can move alone.
     for (j, k) in linked {
       if not (is_free[j] and is_free[k]) { continue }
-      strain.shift_if_lower(j, shift, k, shift)
-      strain.shift_if_lower(j, shift, k, -shift)
+      strain.shift_two_if_lower(j, shift, k, shift)
+      strain.shift_two_if_lower(j, shift, k, -shift)
     }
   }
 
   strain.shifts
 }
 
+// Shifts entry j by a, if that lowers the strain.
+fn RowStrain.shift_one_if_lower(edit self, j: Int, a: F64) {
+  along = a * @inverse[@row][j]
+  if @change(a * @slopes[j], a * a * @inverse[j][j], along) >= 0.0 { return }
+  @apply([(j, a)], along)
+}
+
 // Shifts entry j by a, and entry k by b, if that lowers the strain.
-fn RowStrain.shift_if_lower(edit self, j: Int, a: F64, k: Int, b: F64) {
-  own = @inverse[@row]
-  along = a * own[j] + b * own[k]
+fn RowStrain.shift_two_if_lower(edit self, j: Int, a: F64, k: Int, b: F64) {
+  along = a * @inverse[@row][j] + b * @inverse[@row][k]
   square = a * a * @inverse[j][j] + 2.0 * a * b * @inverse[j][k] + b * b * @inverse[k][k]
-  bend = own[@row] * square + along * along
-  if 2.0 * (a * @slopes[j] + b * @slopes[k]) + bend >= 0.0 { return }
+  if @change(a * @slopes[j] + b * @slopes[k], square, along) >= 0.0 { return }
+  @apply([(j, a), (k, b)], along)
+}
+
+// Half of what some shifts s add to the strain. `slope` is s times the slopes, `square` is s W s,
+// and `along` is s times this row of W.
+fn RowStrain.change(self, slope: F64, square: F64, along: F64) -> F64 {
+  bend = @inverse[@row][@row] * square + along * along
+  2.0 * slope + bend
+}
+
+fn RowStrain.apply(edit self, shifts: [(Int, F64)], along: F64) {
+  own = @inverse[@row]
   add_multiple(edit @slopes, along, own)
-  for (at, shift) in [(j, a), (k, b)] {
+  for (at, shift) in shifts {
     @shifts[at] += shift
     add_multiple(edit @slopes, shift * own[@row], @inverse[at])
   }
