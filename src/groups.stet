@@ -13,12 +13,12 @@ import ./matrices { Matrix, add_multiple }
 import ./tables { Table }
 
 // A combination with no more variance than this is flat, and can be pinned. It has to be above the
-// margin that repairs give eigenvalues, so that a repaired table can be locked as part of a larger
-// one.
+// floor that repairs raise eigenvalues to, so that a repaired table can be locked as part of a
+// larger one.
 pub const most_pinned_variance = 1e-7
 
 // A combination with no more variance than this is thin. Through other locks, a pin on it or the
-// eigenvalues' margin can drag a free entry a long way.
+// eigenvalues' floor can drag a free entry a long way.
 const most_thin_variance = 1e-5
 
 pub data Pinned {

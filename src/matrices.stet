@@ -20,6 +20,12 @@ pub fn rounding_allowance(size: Size) -> F64 { 1e-13 * F64(size) }
 // diagonal. Without that, a singular matrix would pass or fail by luck.
 pub fn can_factor(matrix: Matrix) -> Bool { is_above(matrix, -rounding_allowance(matrix.size)) }
 
+// The margin that README.md promises. With no eigenvalue below this, a caller's own Cholesky
+// routine accepts a table.
+pub const margin = 5e-9
+
+pub fn has_margin(matrix: Matrix) -> Bool { is_above(matrix, margin) }
+
 // Whether every eigenvalue of a symmetric matrix is above `bound`, by Cholesky factoring.
 pub fn is_above(matrix: Matrix, bound: F64) -> Bool {
   var factor = List<List<F64>>()

@@ -13,9 +13,9 @@ import ./matrices { Matrix, add_multiple }
 import ./responses { Responses }
 import ./tables { Table }
 
-// Eigenvalues are raised to this and not just to zero, so that a caller's own Cholesky routine
-// accepts the repaired table.
-const eigenvalue_margin = 1e-8
+// Eigenvalues are raised to this and not just to zero. It's twice the margin, so that a table still
+// has that once its required entries are restored.
+const eigenvalue_floor = 2.0 * matrices.margin
 
 // A required entry that's this near to its value only differs by rounding.
 const entry_rounding = 2e-14
@@ -68,10 +68,10 @@ pub fn Problem.new(original: Table, trust: [F64], locked: Locks, pinning: groups
   findings = groups.examine(original, locked, locked_groups, pinning)
 
   // A table's lowest eigenvalue can't be above that of a locked group.
-  margin = if findings.least_unpinned is some(least) {
-    min(eigenvalue_margin, least / 2.0)
+  lowest = if findings.least_unpinned is some(least) {
+    min(eigenvalue_floor, least / 2.0)
   } else {
-    eigenvalue_margin
+    eigenvalue_floor
   }
 
   var problem = Problem {
@@ -79,14 +79,14 @@ pub fn Problem.new(original: Table, trust: [F64], locked: Locks, pinning: groups
     scales: scales_for(trust),
     required: locked.required_cells(size),
     blocks: responses.choose_groups(original.rows, locked_groups),
-    floor: matrices.build(size, (i, j) => if i == j { margin } else { 0.0 }),
-    // Restoring then can't use up the margin.
-    tolerance: eigenvalue_margin / 4.0,
+    floor: matrices.build(size, (i, j) => if i == j { lowest } else { 0.0 }),
+    // Restoring then can't take an eigenvalue from the floor down to the margin.
+    tolerance: eigenvalue_floor / 4.0,
     has_thin_locks: findings.has_thin,
     pinning,
   }
 
-  if findings.pinned is some(pinned) { problem.pin(pinned, margin) }
+  if findings.pinned is some(pinned) { problem.pin(pinned, lowest) }
   problem
 }
 
@@ -124,11 +124,12 @@ pub fn positive_part(value: F64, smoothing: F64) -> F64 {
   max(value, 0.0) + 2.0 * smoothing / ((value * value + 4.0 * smoothing).sqrt() + value.abs())
 }
 
-// Confines the search, and the margin, to the directions that the locks leave open.
-fn Problem.pin(edit self, pinned: groups.Pinned, margin: F64) {
+// Confines the search, and the raising of eigenvalues to `lowest`, to the directions that the locks
+// leave open.
+fn Problem.pin(edit self, pinned: groups.Pinned, lowest: F64) {
   @floor = pinned.fixed_part
   for direction in pinned.open {
-    for i, weight in direction { add_multiple(edit @floor[i], margin * weight, direction) }
+    for i, weight in direction { add_multiple(edit @floor[i], lowest * weight, direction) }
   }
 
   @open = matrices.orthonormalized(
@@ -142,7 +143,7 @@ fn Problem.pin(edit self, pinned: groups.Pinned, margin: F64) {
   @tolerance = groups.most_pinned_variance
 }
 
-// Replaces the eigenvalues' margin. The floor has to give pinned combinations no variance.
+// The new floor has to give pinned combinations no variance.
 pub fn Problem.set_floor(edit self, take floor: Matrix) { @floor = floor }
 
 pub fn Problem.no_correction(self) -> List<F64> { List.filled(@required.size, 0.0) }

@@ -16,9 +16,6 @@ import ./room
 import ./steering
 import ./tables { Table }
 
-// With no eigenvalue below this, a caller's own Cholesky routine accepts a table.
-const margin = 5e-9
-
 // Each try moves this many times as far as the last, but adds at most this share of the whole way.
 const growth = 1.25
 const longest_stride = 0.03
@@ -54,7 +51,7 @@ type Goal {
 }
 
 fn Goal.least_eigenvalue(self) -> F64 {
-  if @needs_margin { margin } else { 0.0 }
+  if @needs_margin { matrices.margin } else { 0.0 }
 }
 
 spec fn Goal.allows(self, found: Table?) -> Bool {
@@ -80,13 +77,13 @@ pub fn near_table(
 
 fn Goal.near_table(self) -> Table? {
   // The repair may have moved this part a little, along with the rest.
-  if matrices.is_above(@original.rows, margin) and decimals.all_fit(@original, @places) {
+  if matrices.has_margin(@original.rows) and decimals.all_fit(@original, @places) {
     return @original
   }
 
   if @round(@repaired.rows) is some(rounded) { return rounded }
   roomiest = room.roomiest(@repaired, @locked, decimals.step(@places))
-  if matrices.is_above(roomiest, margin) and @search(roomiest) is some(found) { return found }
+  if matrices.has_margin(roomiest) and @search(roomiest) is some(found) { return found }
   lesser = Goal { ..self, needs_margin: false }
   lesser.round(@repaired.rows) else lesser.search(roomiest)
 }
@@ -152,7 +149,7 @@ fn Goal.without_small(self, plain: Table) -> Table? {
   }
 
   roomiest = room.roomiest(plain, @locked, decimals.step(@places))
-  if matrices.is_above(roomiest, margin) and @make_room(roomiest) is some(found) {
+  if matrices.has_margin(roomiest) and @make_room(roomiest) is some(found) {
     // The margin isn't worth raising an entry that could be zero.
     if singular is none or blanking.keeps_zeros(@repaired, found) { return found }
   }
@@ -384,6 +381,6 @@ fn Goal.round(self, rows: Matrix) -> Table? {
   }
 
   rounded = @locked.restore(@original, nearest)
-  if @needs_margin and not matrices.is_above(rounded.rows, margin) { return none }
+  if @needs_margin and not matrices.has_margin(rounded.rows) { return none }
   if rounded.is_valid() { rounded } else { none }
 }
