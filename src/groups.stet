@@ -174,6 +174,41 @@ pub fn locked_groups(locked: Locks, size: Size) -> List<List<Int>> {
   groups
 }
 
+// Chooses the groups whose variables hold each other in place, and so are best moved as one. That
+// speeds up a repair, but it also shapes the roomiest table, and so which table is published.
+pub fn large_or_tight(original: Matrix, groups: [List<Int>]) -> List<List<Int>> {
+  without_repeats(groups.filter(group => group.size >= 4))
+    + tightest(original, groups.filter(group => group.size < 4))
+}
+
+// A group that repeats much of larger ones costs more than it helps.
+fn without_repeats(groups: [List<Int>]) -> List<List<Int>> {
+  var chosen = List<List<Int>>(), taken = Set<Cell>()
+  for members in groups.sorted_by(group => -group.size) {
+    cells = locks.cells_among(members)
+    if 4 * cells.count(cell => taken.has(cell)) > cells.size { continue }
+    taken.extend(cells)
+    chosen.push(members)
+  }
+
+  chosen
+}
+
+// A small group is tight if one of its combinations has less variance than this.
+const tight_variance = 0.3
+
+// Keeps at most one group for each variable, so that a round's time stays cubic.
+fn tightest(original: Matrix, groups: [List<Int>]) -> List<List<Int>> {
+  var tight = List<(F64, List<Int>)>()
+  for group in groups {
+    variance = eigen.decompose(matrices.submatrix(original, group))[0].value
+    if variance < tight_variance { tight.push((variance, group)) }
+  }
+
+  tight.sort_by(((variance, _)) => variance)
+  tight.first_items(original.size).map(((_, group)) => group)
+}
+
 // The group's combinations with next to no variance, or less, as weights on all the variables. The
 // lowest is first.
 fn thin_combinations(original: Table, group: [Int]) -> List<Eigenpair> {

@@ -78,7 +78,7 @@ pub fn Problem.new(original: Table, trust: [F64], locked: Locks, pinning: groups
     original: original.rows,
     scales: scales_for(trust),
     required: locked.required_cells(size),
-    blocks: responses.choose_groups(original.rows, locked_groups),
+    blocks: groups.large_or_tight(original.rows, locked_groups),
     floor: matrices.build(size, (i, j) => if i == j { lowest } else { 0.0 }),
     // Restoring then can't take an eigenvalue from the floor down to the margin.
     tolerance: eigenvalue_floor / 4.0,

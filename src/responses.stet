@@ -87,37 +87,3 @@ fn Block.step_for(self, shortfall: Matrix) -> Matrix {
   step = matrices.build(@axes.size, (a, b) => along_axes[a][b] / @responses[a][b])
   matrices.in_basis(step, matrices.transposed(@axes))
 }
-
-// Chooses the groups that get a block.
-pub fn choose_groups(original: Matrix, groups: [List<Int>]) -> List<List<Int>> {
-  without_repeats(groups.filter(group => group.size >= 4))
-    + tightest(original, groups.filter(group => group.size < 4))
-}
-
-// A group that repeats much of larger ones costs more than it helps.
-fn without_repeats(groups: [List<Int>]) -> List<List<Int>> {
-  var chosen = List<List<Int>>(), taken = Set<Cell>()
-  for members in groups.sorted_by(group => -group.size) {
-    cells = locks.cells_among(members)
-    if 4 * cells.count(cell => taken.has(cell)) > cells.size { continue }
-    taken.extend(cells)
-    chosen.push(members)
-  }
-
-  chosen
-}
-
-// A small group only needs a block if one of its combinations has less variance than this.
-const tight_variance = 0.3
-
-// Keeps at most one group for each variable, so that a round's time stays cubic.
-fn tightest(original: Matrix, groups: [List<Int>]) -> List<List<Int>> {
-  var tight = List<(F64, List<Int>)>()
-  for group in groups {
-    variance = eigen.decompose(matrices.submatrix(original, group))[0].value
-    if variance < tight_variance { tight.push((variance, group)) }
-  }
-
-  tight.sort_by(((variance, _)) => variance)
-  tight.first_items(original.size).map(((_, group)) => group)
-}

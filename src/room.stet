@@ -8,7 +8,6 @@ import ./links
 import ./locks { Locks }
 import ./matrices { Matrix, add_multiple }
 import ./projection { Problem }
-import ./responses
 import ./tables { Table }
 
 // These tables only show which way to move, so they needn't be exact. A search ends once it's
@@ -20,14 +19,15 @@ const most_rounds = 200
 // locks, that's the identity.
 //
 // Each variable in turn is detached from the others, which keeps the locks and never lowers the
-// determinant. Those in a tight group hold each other in place, so they're also detached together.
+// determinant. Those in a large or tight group hold each other in place, so they're also detached
+// together.
 pub fn roomiest(valid: Table, locked: Locks, step: F64) -> Matrix {
   size = valid.rows.size
-  tight_groups = responses.choose_groups(valid.rows, groups.locked_groups(locked, size))
+  chosen_groups = groups.large_or_tight(valid.rows, groups.locked_groups(locked, size))
   var rows = copy valid.rows
   for _ in 0..most_rounds {
     before = rows
-    for members in tight_groups { detach(edit rows, members, locked) }
+    for members in chosen_groups { detach(edit rows, members, locked) }
     for i in 0..size { detach(edit rows, [i], locked) }
     if not matrices.magnitude(rows).is_finite() { return before }
     has_ample_room = matrices.is_above(rows, 10.0 * F64(size) * step)
