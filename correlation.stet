@@ -168,7 +168,7 @@ pub fn publish(
 
   claim if succeeds { 1 <= places <= 8 and reads_back(result.table, places) }
   claim if succeeds { meets_cutoff(result.table, locks, cutoff) }
-  claim if succeeds { tables.keeps_groups_apart(original, result.table) }
+  claim if succeeds { tables.keeps_parts_unrelated(original, result.table) }
 
   claim if succeeds {
     every pair in locks {

@@ -46,16 +46,18 @@ pub fn plain_mistake(original: Table, locked: Locks) -> List<Pair>? {
 pub fn impossible_locks(original: Table, locked: Locks, witness: Witness) -> List<Pair>? {
   claim if result is some(named) { locked.allow_blame(original.labels, named) }
 
-  // Locks that aren't linked can't contradict each other, and a witness also works for a part of
-  // the table, so long as that splits none of the locks that it assumes.
+  // Locks that aren't linked can't contradict each other, and a witness also works for just some of
+  // the variables, so long as that splits none of the locks that it assumes.
   suspects = try witness.needed_locks(original, locked)
   roots = links.roots(original.rows.size, suspects)
   needed = Locks(suspects)
   sets = links.sets(roots)
   guilty = try sets.first_where(members => witness.best_sum(original, needed, members) < 0.0)
   at_fault = suspects.filter(((i, _)) => roots[i] == guilty[0])
-  prove every group: Set<Int> {
-    if links.none_leave(at_fault, group) { links.none_leave_at(guilty[0], roots, suspects, group) }
+  prove every subset: Set<Int> {
+    if links.none_leave(at_fault, subset) {
+      links.none_leave_at(guilty[0], roots, suspects, subset)
+    }
   }
 
   name(original, at_fault)
@@ -105,9 +107,9 @@ fn Witness.gain(self, original: Table, i: Int, j: Int) -> F64 {
 }
 
 fn name(original: Table, cells: [Cell]) -> List<Pair> {
-  proved require every group: Set<Int> {
-    if links.none_leave(cells, group) {
-      every (i, _) in cells { group.has(i) == group.has(cells[0].0) }
+  proved require every subset: Set<Int> {
+    if links.none_leave(cells, subset) {
+      every (i, _) in cells { subset.has(i) == subset.has(cells[0].0) }
     }
   }
 

@@ -17,7 +17,7 @@ const rounds_of_sorting = 10
 const amounts = 40
 
 // Returns entries that fit and are meant to be valid, with at most this many clusters.
-pub fn near_table(rows: Matrix, count: Size, places: Places) -> Matrix {
+pub fn shared_entries(rows: Matrix, count: Size, places: Places) -> Matrix {
   clusters = find(rows, count)
   means = matrices.build(clusters.size, (a, b) => mean_between(rows, clusters[a], clusters[b]))
   entries = round(means, clusters.map(cluster => F64(cluster.size)), places)

@@ -1,4 +1,5 @@
-// Groups of variables whose correlations are all locked, and what they force on the rest.
+// A group is a set of variables whose correlations are all locked. This finds the groups, and what
+// they force on the rest.
 //
 // If such a group gives a combination no variance, as a lock at 1 does, then that combination can't
 // be correlated with anything. Projections approach that far too slowly, so we pin the combination

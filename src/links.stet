@@ -6,8 +6,8 @@ import ./tables { Pair, Table }
 // Returns each variable's root, which is the first variable of its set.
 pub fn roots(size: Size, links: [Cell]) -> List<Int> {
   claim result.size == size
-  claim every group: Set<Int> {
-    if none_leave(links, group) { has_own_roots(group, result) }
+  claim every subset: Set<Int> {
+    if none_leave(links, subset) { has_own_roots(subset, result) }
   }
 
   claim are_reached(result, links)
@@ -23,41 +23,41 @@ pub fn roots(size: Size, links: [Cell]) -> List<Int> {
   found
 }
 
-// Whether no link has just one of its ends in the group.
-pub spec fn none_leave(links: [Cell], group: Set<Int>) -> Bool {
-  every (i, j) in links { group.has(i) == group.has(j) }
+// Whether no link has just one of its ends in the subset.
+pub spec fn none_leave(links: [Cell], subset: Set<Int>) -> Bool {
+  every (i, j) in links { subset.has(i) == subset.has(j) }
 }
 
 // The same, for just the links of the set that has this root.
-pub spec fn none_leave_at(root: Int, found: [Int], links: [Cell], group: Set<Int>) -> Bool {
-  every (i, j) in links { found.get(i) != root or group.has(i) == group.has(j) }
+pub spec fn none_leave_at(root: Int, found: [Int], links: [Cell], subset: Set<Int>) -> Bool {
+  every (i, j) in links { found.get(i) != root or subset.has(i) == subset.has(j) }
 }
 
 // Whether each set's own links lead from its members to its root.
 spec fn are_reached(found: [Int], links: [Cell]) -> Bool {
-  every group: Set<Int> {
+  every subset: Set<Int> {
     every i, root in found {
-      if none_leave_at(root, found, links, group) { group.has(i) == group.has(root) }
+      if none_leave_at(root, found, links, subset) { subset.has(i) == subset.has(root) }
     }
   }
 }
 
-// Whether a group is made of whole sets.
-pub spec fn has_own_roots(group: Set<Int>, found: [Int]) -> Bool {
-  every i, root in found { group.has(i) == group.has(root) }
+// Whether a subset is made of whole sets.
+pub spec fn has_own_roots(subset: Set<Int>, found: [Int]) -> Bool {
+  every i, root in found { subset.has(i) == subset.has(root) }
 }
 
 // The roots of a table's parts, which have only zeros between them.
 pub fn roots_of_parts(source: Table) -> List<Int> {
   claim result.size == source.rows.size
-  claim every group: Set<Int> {
-    if tables.is_unrelated(source, group) { has_own_roots(group, result) }
+  claim every subset: Set<Int> {
+    if tables.is_unrelated(source, subset) { has_own_roots(subset, result) }
   }
 
   var related = List<Cell>()
   for i, row in source.rows {
-    invariant every group: Set<Int> {
-      if tables.is_unrelated(source, group) { none_leave(related, group) }
+    invariant every subset: Set<Int> {
+      if tables.is_unrelated(source, subset) { none_leave(related, subset) }
     }
 
     for j in 0..i {
@@ -73,22 +73,22 @@ pub fn sets(found: [Int]) -> List<List<Int>> {
   List.filled_by(found.size, i => i).group_by(i => found[i]).values()
 }
 
-// Whether the pairs are all linked through variables that they share. That's so if every group of
+// Whether the pairs are all linked through variables that they share. That's so if every subset of
 // variables that splits no pair has all of the pairs, or none.
 pub spec fn are_linked(labels: [Text], pairs: [Pair]) -> Bool {
-  every group: Set<Int> {
+  every subset: Set<Int> {
     if every pair in pairs {
-      is_in(group, labels, pair.first) == is_in(group, labels, pair.second)
+      is_in(subset, labels, pair.first) == is_in(subset, labels, pair.second)
     } {
       every a in pairs {
         every b in pairs {
-          is_in(group, labels, a.first) == is_in(group, labels, b.first)
+          is_in(subset, labels, a.first) == is_in(subset, labels, b.first)
         }
       }
     }
   }
 }
 
-spec fn is_in(group: Set<Int>, labels: [Text], label: Str) -> Bool {
-  labels.find(label) is some(i) and group.has(i)
+spec fn is_in(subset: Set<Int>, labels: [Text], label: Str) -> Bool {
+  labels.find(label) is some(i) and subset.has(i)
 }

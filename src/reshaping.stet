@@ -97,7 +97,7 @@ pub fn Reshaping.new(
 pub fn Reshaping.advance(edit self, floor: Matrix) {
   base = @with_closed(floor)
   for _ in 0..rounds_per_stage {
-    @make_room(base)
+    @raise_to_floor(base)
     @allow_entries()
   }
 
@@ -113,7 +113,7 @@ fn Reshaping.with_closed(self, floor: Matrix) -> Matrix {
   matrices.build(floor.size, (i, j) => open_part[i][j] + closed_part[i][j])
 }
 
-fn Reshaping.make_room(edit self, floor: Matrix) {
+fn Reshaping.raise_to_floor(edit self, floor: Matrix) {
   size = floor.size
   pressed = matrices.build(size, (i, j) => @allowed[i][j] - @pressure[i][j] - floor[i][j])
   pairs = if @open is some(basis) {

@@ -69,13 +69,13 @@ pub fn near_table(
   places: Places,
 ) -> Table? {
   claim if result is some(found) { locked.allow_repair(original, found) }
-  claim if result is some(found) { tables.keeps_groups_apart(original, found) }
+  claim if result is some(found) { tables.keeps_parts_unrelated(original, found) }
 
   goal = Goal { original, repaired, trust, locked, places, needs_margin: false }
-  goal.by_parts_of(original, (part, _) => part.near_table())
+  goal.by_parts_of(original, (part, _) => part.round_part())
 }
 
-fn Goal.near_table(self) -> Table? {
+fn Goal.round_part(self) -> Table? {
   // The repair may have moved this part a little, along with the rest.
   if matrices.has_margin(@original.rows) and decimals.all_fit(@original, @places) {
     return @original
@@ -93,7 +93,7 @@ fn Goal.near_table(self) -> Table? {
 fn Goal.by_parts_of(self, source: Table, search_part: fn(Goal, [Int]) -> Table?) -> Table? {
   proved require @locked.are_kept(@original, source)
   claim @allows(result)
-  claim if result is some(found) { tables.keeps_groups_apart(source, found) }
+  claim if result is some(found) { tables.keeps_parts_unrelated(source, found) }
 
   roots = links.roots_of_parts(source)
   var rows = copy @repaired.rows
@@ -127,7 +127,7 @@ pub fn without_small(
     locked.allow_repair(original, found) and blanking.allows_all(found, locked, cutoff)
   }
 
-  claim if result is some(found) { tables.keeps_groups_apart(plain, found) }
+  claim if result is some(found) { tables.keeps_parts_unrelated(plain, found) }
   claim if cutoff == 0.0 { result is some(found) and identical(found, plain) }
 
   if blanking.has_none_small(plain, locked, cutoff) { return plain }
@@ -268,7 +268,7 @@ fn Goal.search(self, roomiest: Matrix) -> Table? {
     for count in cluster_counts {
       invariant @allows(best)
 
-      best = @nearer(best, @round(clusters.near_table(@repaired.rows, count, @places)))
+      best = @nearer(best, @round(clusters.shared_entries(@repaired.rows, count, @places)))
     }
   }
 

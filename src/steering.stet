@@ -36,12 +36,12 @@ fn inverse_of(rows: Matrix, least: F64, step: F64) -> Matrix {
 
 fn relieve(edit errors: Matrix, inverse: Matrix, locked: Locks, step: F64) {
   size = errors.size
-  linked = locked.upper_cells(size)
+  locked_pairs = locked.upper_cells(size)
   for _ in 0..most_sweeps {
     var has_moved = false
     for i in 0..size {
       is_free = List.filled_by(size, j => not locked.requires(i, j))
-      for j, shift in shifts_for_row(inverse, errors, i, is_free, linked, step) {
+      for j, shift in shifts_for_row(inverse, errors, i, is_free, locked_pairs, step) {
         errors[i][j] += shift
         errors[j][i] += shift
         has_moved = has_moved or shift != 0.0
@@ -60,7 +60,7 @@ fn shifts_for_row(
   errors: Matrix,
   i: Int,
   is_free: [Bool],
-  linked: [Cell],
+  locked_pairs: [Cell],
   step: F64,
 ) -> List<F64> {
   pull = errors.map(row => math.dot(row, inverse[i]))
@@ -72,7 +72,7 @@ fn shifts_for_row(
     }
 
     // A lock can tie two variables so closely that neither of their entries can move alone.
-    for (j, k) in linked {
+    for (j, k) in locked_pairs {
       if not (is_free[j] and is_free[k]) { continue }
       strain.shift_two_if_lower(j, shift, k, shift)
       strain.shift_two_if_lower(j, shift, k, -shift)

@@ -137,17 +137,18 @@ pub spec fn adds_none_beyond_one(original: Table, repaired: Table) -> Bool {
   }
 }
 
-// Whether each group of variables that's unrelated to the rest in the original still is.
-pub spec fn keeps_groups_apart(original: Table, changed: Table) -> Bool {
-  every group: Set<Int> {
-    if is_unrelated(original, group) { is_unrelated(changed, group) }
+// A table's parts have only zeros between them. This says that any variables that are unrelated to
+// the rest in the original still are.
+pub spec fn keeps_parts_unrelated(original: Table, changed: Table) -> Bool {
+  every subset: Set<Int> {
+    if is_unrelated(original, subset) { is_unrelated(changed, subset) }
   }
 }
 
 // Whether the variables at these positions have zero with every other.
-pub spec fn is_unrelated(source: Table, group: Set<Int>) -> Bool {
+pub spec fn is_unrelated(source: Table, subset: Set<Int>) -> Bool {
   every i in 0..source.rows.size {
-    every j in 0..source.rows.size { group.has(i) == group.has(j) or source.rows[i][j] == 0.0 }
+    every j in 0..source.rows.size { subset.has(i) == subset.has(j) or source.rows[i][j] == 0.0 }
   }
 }
 

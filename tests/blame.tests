@@ -275,7 +275,7 @@ test "scattered locks are kept, or those that are named can't hold by themselves
   expect_fair_blame(mixed, weights)
 }
 
-test "locks around a singular group are kept, or those that are named can't hold" (seed: u32) {
+test "locks around a singular block are kept, or those that are named can't hold" (seed: u32) {
   var rng = random.new(seed)
   size = rng.between(5, 8)
   truth = samples.measured(edit rng, size, rng.between(1, 2))

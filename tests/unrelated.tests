@@ -59,7 +59,7 @@ fn troubled(edit rng: random.Rng, places: Places) -> samples.Mixed {
   samples.mix(close, others, (i, j) => i / 2 == j / 2 and i / 2 < pairs)
 }
 
-test "unrelated groups stay so, and one that needs no change gets none, wherever its variables are" (
+test "unrelated parts stay so, and one that needs no change gets none, wherever its variables are" (
   seed: u32,
   places: Places,
 ) {
@@ -72,15 +72,15 @@ test "unrelated groups stay so, and one that needs no change gets none, wherever
   // This has the margin, but at 8 places so little more that a repair would move it.
   ready = publish(samples.guessed(edit rng, 4), places, cutoff: cutoff).table
   joined = beside(others, ready)
-  group_of = List.filled(hard.table.rows.size, 0) + [1, 1, 1, 2, 2, 2, 2]
-  var order = List.filled_by(group_of.size, i => i)
+  part_of = List.filled(hard.table.rows.size, 0) + [1, 1, 1, 2, 2, 2, 2]
+  var order = List.filled_by(part_of.size, i => i)
   rng.shuffle(edit order)
   original = Table(order.map(i => joined.labels[i]), matrices.submatrix(joined.rows, order))
   trust = trusting(order.map(_ => F64(1000).pow(rng.float())))
   rows = checked(original, places, trust, hard.locks, cutoff: cutoff).table.rows
   for a, i in order {
     for b, j in order {
-      if group_of[i] != group_of[j] or group_of[i] == 2 { expect rows[a][b] == joined.rows[i][j] }
+      if part_of[i] != part_of[j] or part_of[i] == 2 { expect rows[a][b] == joined.rows[i][j] }
     }
   }
 }
