@@ -11,6 +11,7 @@ import ./src/locks as locking
 import ./src/rounding
 import ./src/search
 import ./src/tables
+import ./src/zeros
 
 pub type Table = tables.Table
 pub type TableError = tables.TableError
@@ -235,7 +236,7 @@ pub fn publish(
       else fail PublishError.no_table_found(places)
   }
 
-  published = rounding.without_small(original, plain, weights, locked, places, cutoff)
+  published = zeros.without_small(original, plain, weights, locked, places, cutoff)
     else fail PublishError.no_table_found(places)
   if not decimals.all_fit(published, places) {
     panic("every entry is rounded, or a lock that fits")

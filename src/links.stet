@@ -47,27 +47,6 @@ pub spec fn has_own_roots(subset: Set<Int>, found: [Int]) -> Bool {
   every i, root in found { subset.has(i) == subset.has(root) }
 }
 
-// The roots of a table's parts, which have only zeros between them.
-pub fn roots_of_parts(source: Table) -> List<Int> {
-  claim result.size == source.rows.size
-  claim every subset: Set<Int> {
-    if tables.is_unrelated(source, subset) { has_own_roots(subset, result) }
-  }
-
-  var related = List<Cell>()
-  for i, row in source.rows {
-    invariant every subset: Set<Int> {
-      if tables.is_unrelated(source, subset) { none_leave(related, subset) }
-    }
-
-    for j in 0..i {
-      if row[j] != 0.0 { related.push((i, j)) }
-    }
-  }
-
-  roots(source.rows.size, related)
-}
-
 // Lists each set's members in order, given each variable's root.
 pub fn sets(found: [Int]) -> List<List<Int>> {
   List.filled_by(found.size, i => i).group_by(i => found[i]).values()
