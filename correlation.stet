@@ -9,6 +9,7 @@ import ./src/failures
 import ./src/links
 import ./src/locks as locking
 import ./src/rounding
+import ./src/rules
 import ./src/search
 import ./src/tables
 import ./src/zeros
@@ -45,48 +46,24 @@ pub fn repair(
   locks: [Pair] = [],
   max_rounds: Size = 10_000,
 ) -> Repair fails RepairError {
+  claim if succeeds { rules.can_replace(original, result.table, locks) }
   claim if succeeds {
-    result.table.is_valid() and result.table.labels == original.labels
+    rules.are_true_changes(result.changes, original, result.table)
   }
-
-  claim if succeeds {
-    every pair in locks {
-      identical(result.table.get(pair.first, pair.second), original.get(pair.first, pair.second))
-    }
-  }
-
-  // The factoring check alone would let rounding take a correlation just beyond 1.
-  claim if succeeds { tables.adds_none_beyond_one(original, result.table) }
 
   claim if succeeds { (result.conflict is none) == original.is_valid() }
   claim if succeeds { identical(result.conflict, find_conflict(original)) }
 
-  claim if succeeds {
-    explain.were_all_made(result.changes, original, result.table)
-      and explain.leave_none_out(result.changes, original, result.table)
-      and explain.repeat_no_pair(result.changes)
-      and explain.follow_the_order(result.changes, original.labels)
-      and explain.are_largest_first(result.changes)
-  }
+  // The factoring check alone would let rounding take a correlation just beyond 1.
+  claim if succeeds { tables.adds_none_beyond_one(original, result.table) }
 
   claim if fails :impossible_locks(named) {
-    every pair in named {
-      any lock in locks {
-        lock == pair or (lock.first == pair.second and lock.second == pair.first)
-      }
-    }
+    every pair in named { rules.has_lock(locks, pair.first, pair.second) }
   }
 
   claim if fails :impossible_locks(named) { links.are_linked(original.labels, named) }
 
-  spec is_trust_usable = every label, weight in trust {
-    original.labels.has(label) and weight.is_finite() and weight > 0.0
-  }
-
-  spec is_well_formed = is_trust_usable and every pair in locks {
-    original.labels.has(pair.first) and original.labels.has(pair.second)
-  }
-
+  spec is_well_formed = rules.are_usable(original, trust, locks)
   claim if not is_well_formed { fails }
   claim if is_well_formed and original.is_valid() {
     succeeds and identical(result.table, original) and result.changes.is_empty()
@@ -114,10 +91,7 @@ fn trust_by_position(original: Table, trust: Map<Text, F64>) -> List<F64> fails 
 }
 
 fn locks_by_position(original: Table, locks: [Pair]) -> List<locking.Cell> fails RepairError {
-  claim succeeds == every pair in locks {
-    original.labels.has(pair.first) and original.labels.has(pair.second)
-  }
-
+  claim succeeds == rules.has_labels_of(original, locks)
   claim if succeeds {
     result.size == locks.size and every k, pair in locks {
       original.labels.find(pair.first) == result[k].0
@@ -163,50 +137,29 @@ pub fn publish(
   max_rounds: Size = 10_000,
   cutoff: F64 = 0.0,
 ) -> Publication fails PublishError | RepairError {
+  claim if succeeds { rules.can_replace(original, result.table, locks) }
   claim if succeeds {
-    result.table.is_valid() and result.table.labels == original.labels
-  }
-
-  claim if succeeds { 1 <= places <= 8 and reads_back(result.table, places) }
-  claim if succeeds { meets_cutoff(result.table, locks, cutoff) }
-  claim if succeeds { tables.keeps_parts_unrelated(original, result.table) }
-
-  claim if succeeds {
-    every pair in locks {
-      identical(result.table.get(pair.first, pair.second), original.get(pair.first, pair.second))
-    }
+    rules.are_true_changes(result.changes, original, result.table)
   }
 
   claim if succeeds { (result.conflict is none) == original.is_valid() }
   claim if succeeds { identical(result.conflict, find_conflict(original)) }
 
-  claim if succeeds {
-    explain.were_all_made(result.changes, original, result.table)
-      and explain.leave_none_out(result.changes, original, result.table)
-      and explain.repeat_no_pair(result.changes)
-      and explain.follow_the_order(result.changes, original.labels)
-      and explain.are_largest_first(result.changes)
-  }
+  claim if succeeds { 1 <= places <= 8 and rules.reads_back(result.table, places) }
+  claim if succeeds { rules.meets_cutoff(result.table, locks, cutoff) }
+  claim if succeeds { tables.keeps_parts_unrelated(original, result.table) }
 
-  spec is_trust_usable = every label, weight in trust {
-    original.labels.has(label) and weight.is_finite() and weight > 0.0
-  }
-
-  spec is_well_formed = 1 <= places <= 8
-    and 0.0 <= cutoff < 1.0
-    and is_trust_usable
-    and every pair in locks {
-      original.labels.has(pair.first) and original.labels.has(pair.second)
-    }
-
+  spec is_well_formed =
+    1 <= places <= 8 and 0.0 <= cutoff < 1.0 and rules.are_usable(original, trust, locks)
   claim if not is_well_formed { fails }
   claim (fails PublishError.cutoff_out_of_range(_))
     == (1 <= places <= 8 and not (0.0 <= cutoff < 1.0))
 
-  spec is_ready =
-    original.is_valid() and reads_back(original, places) and meets_cutoff(original, locks, cutoff)
+  spec is_ready = original.is_valid()
+    and rules.reads_back(original, places)
+    and rules.meets_cutoff(original, locks, cutoff)
 
-  // With the first three claims, this means that publishing a result again changes nothing.
+  // With the claims above, this means that publishing a result again changes nothing.
   claim if is_well_formed and is_ready {
     succeeds and identical(result.table, original) and result.changes.is_empty()
   }
@@ -217,7 +170,7 @@ pub fn publish(
   locked = locking.Locks(locks_by_position(original, locks))
   prove every i, first in original.labels {
     every j, second in original.labels {
-      locked.requires(i, j) == (i == j or has_lock(locks, first, second))
+      locked.requires(i, j) == (i == j or rules.has_lock(locks, first, second))
     }
   }
 
@@ -244,32 +197,6 @@ pub fn publish(
 
   changes = explain.list_changes(original, published)
   Publication { table: published, changes, conflict: repaired.conflict }
-}
-
-// Whether printing a table at these places and reading it back gives the same numbers.
-spec fn reads_back(source: Table, places: decimals.Places) -> Bool {
-  every row in source.rows {
-    every entry in row { entry.to_fixed(places).to_float() == entry }
-  }
-}
-
-// Whether each correlation is a zero that isn't negative, is locked, or is at least the cutoff in
-// size.
-spec fn meets_cutoff(source: Table, locks: [Pair], cutoff: F64) -> Bool {
-  every i, first in source.labels {
-    every j, second in source.labels {
-      identical(source.rows[i][j], 0.0)
-        or not (source.rows[i][j].abs() < cutoff)
-        or has_lock(locks, first, second)
-    }
-  }
-}
-
-spec fn has_lock(locks: [Pair], first: Str, second: Str) -> Bool {
-  any lock in locks {
-    (lock.first == first and lock.second == second)
-      or (lock.first == second and lock.second == first)
-  }
 }
 
 // Returns at most `count` changes, with the largest first.
