@@ -33,7 +33,6 @@ None.
 - A table with no variables, or with one, is valid.
 - A lock may name its pair in either order, be repeated, or be on the diagonal.
 - A change names its pair in the table's order.
-- A conflict ignores trust and locks, and its variables are standardized.
 - If several single locks are impossible, or several threes, the first in the table's order is named.
   Those are found before any round, so even with a `max_rounds` of 0.
 - If variables whose pairs are all locked have a combination with a variance of at most 1e-7, it may
