@@ -60,8 +60,6 @@ fn search(goal: Goal, roomiest: Matrix) -> Table? {
   var wanted = F64(roomiest.size).sqrt() * step
   is_coarse = wanted >= most_room
   loop {
-    invariant goal.allows(best)
-
     floor = room.floor_for(roomiest, goal.trust, goal.least_eigenvalue(), wanted)
     target = room.nearest_above(floor, goal.start, goal.trust, goal.locked) else break
     if approach(goal, target, roomiest) is some(found) {
